@@ -1,0 +1,48 @@
+// Asks the old Python module, legacy/recurring.py, for its dates. legacy.py answers the port.
+import glue
+import time { Date }
+
+pub port Legacy {
+  occurrences(first: Date, every_months: Int, count: Size) readonly within forever
+    -> ok(List<Date>) | failed(glue.LibraryError)
+}
+
+pub type LegacyError = failed(Text) | no_answer | wrong_count | out_of_order
+
+LegacyError is Shown {
+  fn text(self) -> Text {
+    match self {
+      :failed(message) => "the old module failed: {message}"
+      :no_answer => "the old module didn't answer"
+      :wrong_count => "the old module gave the wrong number of dates"
+      :out_of_order => "the old module gave dates that repeat or go backward"
+    }
+  }
+}
+
+pub spec fn is_rising(dates: [Date]) -> Bool {
+  every i in 0..dates.size {
+    every j in 0..i { dates[j] < dates[i] }
+  }
+}
+
+// Returns the first `count` dates of a service. Nothing is proved about the Python, so what the
+// changeover relies on is checked here.
+pub fn dates(first: Date, every_months: Int, count: Size) -> List<Date> {
+  claim if succeeds { result.size == count and is_rising(result) }
+
+  answer = match Legacy.occurrences(first, every_months, count) {
+    :ok(answer) => answer
+    :failed(error) => fail LegacyError.failed(error.message)
+    :timed_out | :canceled | :malformed => fail LegacyError.no_answer
+  }
+
+  if answer.size != count { fail LegacyError.wrong_count }
+  for i in 0..answer.size {
+    invariant is_rising(answer[..i])
+
+    if i > 0 and answer[i] <= answer[i - 1] { fail LegacyError.out_of_order }
+  }
+
+  answer
+}
