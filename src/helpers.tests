@@ -1,6 +1,19 @@
 import time { Date }
+import ./days { DueDay }
+import ./schedule { Schedule }
 
 pub fn day(text: Str) -> Date { Date.parse(text) else panic("{text} isn't a date") }
 
 // Reads dates that have spaces between them.
-pub fn days(text: Str) -> List<Date> { text.words().map(word => day(word)) }
+pub fn day_list(text: Str) -> List<Date> { text.words().map(word => day(word)) }
+
+// Makes a schedule from cells as the schedule file has them.
+pub fn schedule_of(first_month: Str, every_months: Int, due_day: Str) -> Schedule {
+  Schedule {
+    id: "ann",
+    first_month: day("{first_month}-01").year_month(),
+    every_months,
+    day: DueDay.parse(due_day) else panic("{due_day} isn't a due day"),
+    is_frozen: false,
+  }
+}

@@ -1,0 +1,78 @@
+// A customer's original schedule, from which any occurrence is calculated directly.
+import time { Date, YearMonth }
+import ./days { DueDay, move_off_weekend }
+import ./legacy
+
+pub type Id = Text where not it.is_blank(), "can't be blank"
+
+// The old module's calendar has no year 0.
+pub type FirstMonth = YearMonth where it.year >= 1, "can't be before 0001-01"
+pub type Interval = Int where it >= 1
+
+pub data Schedule {
+  id: Id,
+  first_month: FirstMonth,
+  every_months: Interval,
+  day: DueDay,
+  is_frozen: Bool,
+}
+
+pub const last_month = YearMonth { year: 9999, month: 12 }
+
+// How many months lie between January of the year 0 and the month of this occurrence.
+pub spec fn Schedule.month_of(self, number: Int) -> Int {
+  @first_month.year * 12 + @first_month.month - 1 + (number - 1) * @every_months
+}
+
+// Counts the occurrences in this month and all those before it.
+pub fn Schedule.count_through(self, month: YearMonth) -> Size {
+  claim every number: Int {
+    if number >= 1 {
+      (number <= result) == (@month_of(number) < month.year * 12 + month.month)
+    }
+  }
+
+  months = @first_month.months_until(month)
+  if months < 0 { 0 } else { months / @every_months + 1 }
+}
+
+// Returns the day on which an occurrence is due, before any weekend move. The first is number 1.
+// Returns none if there's no such occurrence by the end of 9999.
+pub fn Schedule.due_date(self, number: Int) -> Date? {
+  claim (result is not none) == (number >= 1 and @month_of(number) < 10_000 * 12)
+  claim if result is some(date) {
+    date.year * 12 + date.month - 1 == @month_of(number) and @day.falls_on(date)
+  }
+
+  if number < 1 or number > @count_through(last_month) { return none }
+  month = @first_month.year * 12 + @first_month.month - 1 + (number - 1) * @every_months
+  @day.in_month(YearMonth { year: month / 12, month: month % 12 + 1 })
+}
+
+// Returns an occurrence's date without drift. It depends on no other occurrence.
+pub fn Schedule.new_date(self, number: Int) -> Date? {
+  claim result == @due_date(number).map(due => move_off_weekend(due))
+
+  // The harm: a customer is due on a weekend, or in the wrong month.
+  claim if result is some(date) {
+    date.weekday() <= 5 and date.year * 12 + date.month - 1 == @month_of(number)
+  }
+
+  move_off_weekend(try @due_date(number))
+}
+
+// However many short months and weekends came before, a service that's due on the 31st is on the
+// 31st whenever that's a working day. So it is for any other day of the month.
+pub proof fn never_drifts(schedule: Schedule, number: Int, date: Date) {
+  require number >= 1 and schedule.month_of(number) == date.year * 12 + date.month - 1
+  require schedule.day == :numbered(date.day) and date.weekday() <= 5
+
+  claim schedule.new_date(number) == date
+}
+
+// Returns the old module's first `count` dates. It only knows a first date and an interval.
+pub fn Schedule.old_dates(self, count: Size) -> List<Date> {
+  claim if succeeds { result.size == count and legacy.is_rising(result) }
+
+  legacy.dates(@day.in_month(@first_month), @every_months, count)
+}
