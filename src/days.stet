@@ -62,9 +62,21 @@ pub fn move_off_weekend(date: Date) -> Date {
   Date { ..date, day: if is_in_month { monday_after } else { date.day - (weekday - friday) } }
 }
 
-// Reads a day as the schedule file has it: 1 to 31, last-weekday, or a name such as last-friday.
-pub fn DueDay.parse(text: Str) -> DueDay? {
-  if text == "last-weekday" { return :last_weekday }
-  if text.strip_prefix("last-") is some(name) { return :last(try Weekday.from_name(name)) }
-  :numbered(try time.Day.of(try text.parse_digits(10)))
+// The schedule file has 1 to 31, last-weekday, or a name such as last-friday.
+pub DueDay is Shown, FromText {
+  misfit = "must be 1 to 31, last-weekday, or a name such as last-friday"
+
+  fn text(self) -> Text {
+    match self {
+      :numbered(day) => "{day}"
+      :last_weekday => "last-weekday"
+      :last(name) => "last-{name.name}"
+    }
+  }
+
+  fn read(text: Str) -> DueDay? {
+    if text == "last-weekday" { return :last_weekday }
+    if text.strip_prefix("last-") is some(name) { return :last(try Weekday.from_name(name)) }
+    :numbered(try time.Day.of(try text.parse_digits(10)))
+  }
 }

@@ -17,11 +17,13 @@ expect due_in(:last(:friday), "2027-09") == "2027-09-24"
 expect due_in(:last(:monday), "2027-05") == "2027-05-31"
 expect due_in(:last(:sunday), "2027-05") == "2027-05-30"
 
-expect DueDay.parse("1") == :numbered(1)
-expect DueDay.parse("31") == :numbered(31)
-expect DueDay.parse("last-weekday") == :last_weekday
-expect DueDay.parse("last-tuesday") == :last(:tuesday)
-expect DueDay.parse(each("", "0", "32", "-1", "last", "last-", "friday", "last-fri")) is none
+expect DueDay.read("1") == :numbered(1)
+expect DueDay.read("31") == :numbered(31)
+expect DueDay.read("last-weekday") == :last_weekday
+expect DueDay.read("last-tuesday") == :last(:tuesday)
+expect DueDay.read(each("", "0", "32", "-1", "last", "last-", "friday", "last-fri")) is none
+
+test "a due day reads back" (due_day: DueDay) { expect DueDay.read("{due_day}") == due_day }
 
 // These 28 years have every kind of month, starting on every day of the week.
 test "a weekend moves every date just as it does in the old module" {

@@ -13,7 +13,7 @@ pub fn schedule_of(first_month: Str, every_months: Int, due_day: Str) -> Schedul
     id: "ann",
     first_month: day("{first_month}-01").year_month(),
     every_months,
-    day: DueDay.parse(due_day) else panic("{due_day} isn't a due day"),
+    day: DueDay.read(due_day) else panic("{due_day} isn't a due day"),
     is_frozen: false,
   }
 }

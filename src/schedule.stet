@@ -1,4 +1,5 @@
 // A customer's original schedule, from which any occurrence is calculated directly.
+import csv
 import time { Date, YearMonth }
 import ./days { DueDay, move_off_weekend }
 import ./legacy
@@ -16,6 +17,8 @@ pub data Schedule {
   day: DueDay,
   is_frozen: Bool,
 }
+
+pub Schedule is csv.Csv { is_frozen as "frozen" }
 
 pub const last_month = YearMonth { year: 9999, month: 12 }
 

@@ -1,0 +1,41 @@
+import ./helpers { schedule_of }
+
+const header = "id,first_month,every_months,day,frozen\n"
+
+fn refusal(text: Str) -> Text {
+  _ = parse(text) catch e { return "{e}" }
+  panic("it was accepted")
+}
+
+expect parse(header).is_empty()
+expect parse("{header}ann,2025-01,1,31,no\n") == [schedule_of("2025-01", 1, "31")]
+
+test "columns may be in any order, with others among them and spaces around them" {
+  expect parse(
+    "frozen, day, note, id, every_months, first_month\r\nYes, last-friday, x, ann, 3, 2026-10"
+  ) == [Schedule { ..schedule_of("2026-10", 3, "last-friday"), is_frozen: true }]
+}
+
+test "an id can't be used twice" {
+  expect parse(
+    "{header}ann,2025-01,1,31,no\nbo,2025-01,1,31,no\n ann,2026-01,1,1,yes\n"
+  ) fails RepeatedId { id: "ann" }
+}
+
+test "a cell that doesn't fit is refused, with its column and line" {
+  (row, column) = each(
+    (" ,2025-01,1,31,no", "id"),
+    ("ann,2025-13,1,31,no", "first_month"),
+    ("ann,0000-12,1,31,no", "first_month"),
+    ("ann,2025-01,0,31,no", "every_months"),
+    ("ann,2025-01,1,32,no", "day"),
+    ("ann,2025-01,1,31,", "frozen"),
+    ("ann,2025-01,1,31,maybe", "frozen"),
+  )
+  message = refusal(header + row)
+  expect message.contains(column) and message.contains("line 2")
+}
+
+test "a misspelled heading is refused" {
+  expect refusal("id,first_month,every_months,day,frozn\n").contains("frozen")
+}
