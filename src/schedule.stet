@@ -79,3 +79,12 @@ pub fn Schedule.old_dates(self, count: Size) -> List<Date> {
 
   legacy.dates(@day.in_month(@first_month), @every_months, count)
 }
+
+// Returns the date that a customer gets once any changeover is behind them. For a frozen schedule,
+// that's still the old module's.
+pub fn Schedule.date(self, number: Int) -> Date? {
+  claim if not @is_frozen { succeeds and result == @new_date(number) }
+
+  new_date = try @new_date(number)
+  if @is_frozen { @old_dates(number)[number - 1] } else { new_date }
+}
