@@ -2,14 +2,18 @@
 //
 // Reads the command line and the schedule file, and prints what was asked for.
 import cli
+import csv
 import io
 import system
+import ./comparison { Comparison, Period }
+import ./reports
 import ./schedule { Schedule }
 import ./schedule_file
 
 // Calculates repeating dates without drift.
 type Command =
   | date(file: cli.File, id: Text, number: Number)  // print one occurrence's date
+  | compare(file: cli.File, Period)  // list the old and the new date of each occurrence
 
 type Number = Int where it >= 1
 
@@ -28,7 +32,33 @@ fn print_date(schedules: [Schedule], id: Str, number: Number) {
     else fail Failure.bad_input("no schedule has the id {id}")
   answer = schedule.date(number) catch e { fail Failure.unfinished("{id}: {e}") }
   date = answer else fail Failure.bad_input("{id}: occurrence {number} is after the year 9999")
-  Console.print("{date}")
+  print("{date}\n")
+}
+
+// Prints one schedule's rows at a time, so that a long report needn't fit in memory.
+fn print_report<Row: csv.Csv + Owned>(
+  schedules: [Schedule],
+  period: Period,
+  rows_of: fn(Comparison) -> List<Row>,
+) {
+  var writer = csv.Writer.for_programs(',', line_ending: :lf)
+  writer.write_header<Row>()
+  print(writer.take_text())
+  for schedule in schedules {
+    comparison = Comparison.of(schedule, period) catch e {
+      fail Failure.unfinished("{schedule.id}: {e}")
+    }
+
+    for row in rows_of(comparison) {
+      writer.write_record(row) catch _ { panic("every field of a row fits in a cell") }
+    }
+
+    print(writer.take_text())
+  }
+}
+
+fn print(text: Str) {
+  io.write_stdout(text) catch e { fail Failure.unfinished("the output is incomplete: {e}") }
 }
 
 // Prints the message on standard error, with any control characters escaped, and returns the code.
@@ -39,6 +69,7 @@ fn report_error(exit_code: u8, message: Str) -> u8 {
 fn run(command: Command) {
   match command {
     :date(file, id, number) => print_date(read_schedules(file), id, number)
+    :compare(file, period) => print_report(read_schedules(file), period, reports.comparison_rows)
   }
 }
 

@@ -13,6 +13,8 @@ fn with_rows(rows: Str, scene: fn()) {
   scenarios.run(main, autostart: false, files: [("in", header + rows)], scene)
 }
 
+fn printed(lines: Str) -> CommandResult { CommandResult { stdout: "{lines}\n" } }
+
 fn refused(message: Str) -> CommandResult {
   CommandResult { exit_code: 2, stderr: "monthly-dates: {message}\n" }
 }
@@ -41,5 +43,27 @@ test "a file that's missing or has a mistake is refused" with scenarios {
     expect run_command("date x ann 1") == refused(`"x": no such file or folder`)
     expect run_command("date in ann 1")
       == refused("in: day: must be 1 to 31, last-weekday, or a name such as last-friday, on line 3")
+  })
+}
+
+test "compare lists the old and the new date of each occurrence" with scenarios {
+  with_rows("\"Lee, Bo\",2026-08,3,last-friday,no", () => {
+    expect run_command("compare in --from 2026-10-01 --years 1") == printed("""
+      id,number,old_date,new_date,shift_days
+      "Lee, Bo",1,2026-08-28,2026-08-28,0
+      "Lee, Bo",2,2026-11-30,2026-11-27,-3
+      "Lee, Bo",3,2027-02-26,2027-02-26,0
+      "Lee, Bo",4,2027-05-28,2027-05-28,0
+      "Lee, Bo",5,2027-08-30,2027-08-27,-3
+      """)
+  })
+}
+
+test "a period has to be given, and has to fit the calendar" with scenarios {
+  with_rows(customers, () => {
+    for options in ["", "--from 2027-02-30", "--from 2027-01-06 --years 0", "--from 9995-01-01"] {
+      result = run_command("compare in {options}")
+      expect result.exit_code == 2 and result.stdout == ""
+    }
   })
 }

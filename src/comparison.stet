@@ -1,0 +1,55 @@
+// Sets a schedule's old dates beside its new ones.
+import cli
+import time { Date, YearMonth }
+import ./legacy { is_rising }
+import ./schedule { Schedule, last_month }
+
+pub type Years = Int where 1 <= it <= 9999
+
+pub data Period {
+  from: Date,        // the first day that the changeover may affect
+  years: Years = 5,  // how many years to look beyond that day
+} where from.year + years <= 9999, "--years goes past the year 9999"
+
+pub Period is cli.Cli { from as "--from YYYY-MM-DD" }
+
+// Counts a schedule's occurrences from its first to the period's last month. If none falls between
+// the first month and then, the next is counted too, so that there's one to switch at.
+pub fn Period.count(self, schedule: Schedule) -> Size {
+  claim result <= schedule.count_through(last_month)
+
+  end = YearMonth { year: @from.year + @years, month: @from.month }
+  next = schedule.count_through(@from.year_month()) + 1
+  min(max(schedule.count_through(end), next), schedule.count_through(last_month))
+}
+
+// Occurrence 1 is at index 0 of both lists.
+pub type Comparison {
+  pub readonly schedule: Schedule,
+  pub readonly old_dates: List<Date>,
+  pub readonly new_dates: List<Date>,
+}
+  claim @old_dates.size == @new_dates.size
+  claim is_rising(@old_dates) and is_rising(@new_dates)
+  claim every i in 0..@new_dates.size { @schedule.new_date(i + 1) == @new_dates[i] }
+
+pub fn Comparison.of(schedule: Schedule, period: Period) -> Comparison {
+  claim if succeeds {
+    result.schedule == schedule and result.size() == period.count(schedule)
+  }
+
+  count = period.count(schedule)
+  var new_dates = List<Date>()
+  for i in 0..count {
+    new_dates.push(schedule.new_date(i + 1) else panic("the count stops at the calendar's end"))
+  }
+
+  Comparison { schedule, old_dates: schedule.old_dates(count), new_dates }
+}
+
+pub fn Comparison.size(self) -> Size { @new_dates.size }
+
+// How many days later the new date is than the old one. It's negative if the new one is earlier.
+pub fn Comparison.shift(self, index: Int) -> Int {
+  time.days_between(@old_dates[index], @new_dates[index])
+}
