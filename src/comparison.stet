@@ -53,3 +53,6 @@ pub fn Comparison.size(self) -> Size { @new_dates.size }
 pub fn Comparison.shift(self, index: Int) -> Int {
   time.days_between(@old_dates[index], @new_dates[index])
 }
+
+// How many days apart the two dates are.
+pub fn Comparison.distance(self, index: Int) -> Int { @shift(index).abs() }

@@ -5,6 +5,7 @@ import cli
 import csv
 import io
 import system
+import ./changeover { Changeover }
 import ./comparison { Comparison, Period }
 import ./reports
 import ./schedule { Schedule }
@@ -14,6 +15,7 @@ import ./schedule_file
 type Command =
   | date(file: cli.File, id: Text, number: Number)  // print one occurrence's date
   | compare(file: cli.File, Period)  // list the old and the new date of each occurrence
+  | plan(file: cli.File, Period)  // propose where each schedule switches over
 
 type Number = Int where it >= 1
 
@@ -70,6 +72,9 @@ fn run(command: Command) {
   match command {
     :date(file, id, number) => print_date(read_schedules(file), id, number)
     :compare(file, period) => print_report(read_schedules(file), period, reports.comparison_rows)
+    :plan(file, period) => print_report(read_schedules(file), period, comparison => {
+      [reports.plan_row(Changeover.propose(comparison, period))]
+    })
   }
 }
 

@@ -67,3 +67,16 @@ test "a period has to be given, and has to fit the calendar" with scenarios {
     }
   })
 }
+
+test "plan proposes a switch for each schedule that can have one" with scenarios {
+  with_rows("{customers}\ndi,2030-01,1,15,no\ned,2020-01,100000,15,no", () => {
+    expect run_command("plan in --from 2027-01-06 --years 1") == printed("""
+      id,action,compared,differing,max_shift_days,switch_at,last_old_date,first_new_date
+      ann,switch,16,12,3,4,2026-12-30,2027-01-29
+      bo,switch,8,7,7,4,2026-10-26,2027-01-29
+      cy,frozen,16,12,3,,,
+      di,switch,1,0,0,1,,2030-01-15
+      ed,no_safe_switch,1,0,0,,,
+      """)
+  })
+}
