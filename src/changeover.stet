@@ -3,6 +3,7 @@
 // The switch is at an occurrence number, and not at a date. An occurrence whose old date is the
 // 28th and whose new date is the 31st would be doubled by a cutoff on the 30th, and one that moves
 // the other way would be skipped.
+import csv
 import time { Date }
 import ./comparison { Comparison, Period }
 
@@ -73,4 +74,51 @@ pub fn Changeover.propose(take comparison: Comparison, period: Period) -> Change
   }
 
   Changeover { comparison, from: period.from, decision }
+}
+
+pub type Source = old_module | schedule
+
+pub data Occurrence { id: Text, number: Int, date: Date, source: Source }
+
+pub Occurrence is csv.Csv
+
+// Returns the dates that the customer gets, before the changeover and after it.
+pub fn Changeover.occurrences(self) -> List<Occurrence> {
+  // Each number appears exactly once, and the dates are in order.
+  claim result.size == @comparison.size()
+  claim every i in 0..result.size {
+    result[i].id == @comparison.schedule.id and result[i].number == i + 1
+  }
+
+  claim every i in 1..result.size { result[i - 1].date < result[i].date }
+
+  // From the switch on, the dates come from the original schedule. The rest are the old ones.
+  claim every i in 0..result.size {
+    if @decision is :switch_at(first) and i >= first {
+      result[i].source == :schedule and @comparison.schedule.new_date(i + 1) == result[i].date
+    } else {
+      result[i].source == :old_module and result[i].date == @comparison.old_dates[i]
+    }
+  }
+
+  // The harms: what has happened comes again, what hasn't is lost in the past, or a frozen schedule
+  // changes.
+  claim every i in 0..result.size {
+    if @comparison.old_dates[i] < @from or @comparison.schedule.is_frozen {
+      result[i].date == @comparison.old_dates[i]
+    } else {
+      result[i].date >= @from
+    }
+  }
+
+  List.filled_by(@comparison.size(), index => @occurrence(index))
+}
+
+fn Changeover.occurrence(self, index: Int) -> Occurrence {
+  (id, number) = (@comparison.schedule.id, index + 1)
+  if @decision is :switch_at(first) and index >= first {
+    Occurrence { id, number, date: @comparison.new_dates[index], source: :schedule }
+  } else {
+    Occurrence { id, number, date: @comparison.old_dates[index], source: :old_module }
+  }
 }

@@ -1,3 +1,4 @@
+import ./days { DueDay }
 import ./helpers { day, day_list, schedule_of }
 import ./legacy { Legacy }
 import ./schedule { Schedule }
@@ -55,4 +56,47 @@ test "there's no safe switch if the old dates have fallen a whole occurrence beh
 test "there's no safe switch if no occurrence is left in the calendar" {
   expect changeover_of(schedule_of("2020-01", 100_000, "6"), "2027-01-06").decision
     == :no_safe_switch
+}
+
+type Months = Int where 1 <= it <= 30
+type DayOffset = Int where -400 <= it <= 4000
+
+// Plays out the changeover as a customer sees it. The old module serves everything before the day,
+// and the new list serves everything from then on.
+fn served_numbers(changeover: Changeover) -> List<Int> {
+  var numbers = List<Int>()
+  for index, date in changeover.comparison.old_dates {
+    if date < changeover.from { numbers.push(index + 1) }
+  }
+
+  upcoming = changeover.occurrences().filter(occurrence => occurrence.date >= changeover.from)
+  numbers + upcoming.sorted_by(occurrence => occurrence.date).map(occurrence => occurrence.number)
+}
+
+test "on any day, a schedule can switch, and each occurrence is served once" (
+  first: time.Month,
+  every_months: Months,
+  due_day: DueDay,
+  offset: DayOffset,
+) {
+  schedule = schedule_of("2024-{first.zero_pad(2)}", every_months, "{due_day}")
+  from = "{day("2024-01-01").plus_days(offset) else panic("it's within the calendar")}"
+  changeover = changeover_of(schedule, from, 3)
+  expect changeover.decision is :switch_at(_)
+  expect changeover.decision == changeover_of(schedule, from, 1).decision
+  expect served_numbers(changeover) == List.filled_by(changeover.comparison.size(), i => i + 1)
+}
+
+type Gap = Int where 20 <= it <= 40
+
+// An old module that also drifted at weekends would wander like this.
+test "each occurrence is served once, however the old dates wander" (gap: Gap, offset: DayOffset) {
+  schedule = schedule_of("2024-01", 1, "15")
+  start = day("2024-01-15").day_number()
+  period = Period { from: Date.from_day_number(start + offset), years: 2 }
+  count = period.count(schedule)
+  old_dates = List.filled_by(count, i => Date.from_day_number(start + i * gap))
+  Legacy.occurrences.answer_next(:ok(old_dates))
+  changeover = Changeover.propose(Comparison.of(schedule, period), period)
+  expect served_numbers(changeover) == List.filled_by(count, i => i + 1)
 }

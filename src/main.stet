@@ -16,6 +16,7 @@ type Command =
   | date(file: cli.File, id: Text, number: Number)  // print one occurrence's date
   | compare(file: cli.File, Period)  // list the old and the new date of each occurrence
   | plan(file: cli.File, Period)  // propose where each schedule switches over
+  | dates(file: cli.File, Period)  // list the dates that customers get under that plan
 
 type Number = Int where it >= 1
 
@@ -74,6 +75,9 @@ fn run(command: Command) {
     :compare(file, period) => print_report(read_schedules(file), period, reports.comparison_rows)
     :plan(file, period) => print_report(read_schedules(file), period, comparison => {
       [reports.plan_row(Changeover.propose(comparison, period))]
+    })
+    :dates(file, period) => print_report(read_schedules(file), period, comparison => {
+      Changeover.propose(comparison, period).occurrences()
     })
   }
 }

@@ -80,3 +80,23 @@ test "plan proposes a switch for each schedule that can have one" with scenarios
       """)
   })
 }
+
+test "dates lists each occurrence once, and a frozen schedule keeps its old dates" with scenarios {
+  with_rows("ann,2026-09,3,31,no\ncy,2026-09,3,31,yes", () => {
+    expect run_command("dates in --from 2026-12-31 --years 1") == printed("""
+      id,number,date,source
+      ann,1,2026-09-30,old_module
+      ann,2,2026-12-30,old_module
+      ann,3,2027-03-30,old_module
+      ann,4,2027-06-30,schedule
+      ann,5,2027-09-30,schedule
+      ann,6,2027-12-31,schedule
+      cy,1,2026-09-30,old_module
+      cy,2,2026-12-30,old_module
+      cy,3,2027-03-30,old_module
+      cy,4,2027-06-30,old_module
+      cy,5,2027-09-30,old_module
+      cy,6,2027-12-30,old_module
+      """)
+  })
+}
