@@ -61,7 +61,9 @@ fn print_report<Row: csv.Csv + Owned>(
 }
 
 fn print(text: Str) {
-  io.write_stdout(text) catch e { fail Failure.unfinished("the output is incomplete: {e}") }
+  io.with_stdout(add => add(text)) catch e {
+    fail Failure.unfinished("the output is incomplete: {e}")
+  }
 }
 
 // Prints the message on standard error, with any control characters escaped, and returns the code.

@@ -1,5 +1,5 @@
 // These tests run the real main on a simulated machine, with the real Python.
-import server/scenarios { CommandResult, run_command }
+import server/scenarios { CommandResult, run_command, start_command }
 
 const header = "id,first_month,every_months,day,frozen\n"
 const customers = """
@@ -98,5 +98,13 @@ test "dates lists each occurrence once, and a frozen schedule keeps its old date
       cy,5,2027-09-30,old_module
       cy,6,2027-12-30,old_module
       """)
+  })
+}
+
+test "a reader that goes away ends the command with 141" with scenarios {
+  with_rows(customers, () => {
+    process = start_command("dates in --from 2027-01-06")
+    process.close_output()
+    expect process.wait_for_exit(1m) == 141
   })
 }
