@@ -1,5 +1,6 @@
 // These tests run the real main on a simulated machine, with the real Python.
 import server/scenarios { CommandResult, run_command, start_command }
+import ./legacy { Legacy }
 
 const header = "id,first_month,every_months,day,frozen\n"
 const customers = """
@@ -106,5 +107,16 @@ test "a reader that goes away ends the command with 141" with scenarios {
     process = start_command("dates in --from 2027-01-06")
     process.close_output()
     expect process.wait_for_exit(1m) == 141
+  })
+}
+
+test "a failure in the old module stops the report with 3" with scenarios {
+  with_rows(customers, () => {
+    Legacy.occurrences.answer_next(:ok([]))
+    expect run_command("dates in --from 2027-01-06") == CommandResult {
+      exit_code: 3,
+      stdout: "id,number,date,source\n",
+      stderr: "monthly-dates: ann: the old module gave the wrong number of dates\n",
+    }
   })
 }
