@@ -64,7 +64,14 @@ pub fn Changeover.propose(take comparison: Comparison, period: Period) -> Change
   require comparison.size() == period.count(comparison.schedule)
   claim result.comparison == old comparison and result.from == period.from
 
-  count = Period { ..period, years: 1 }.count(comparison.schedule)
+  // It doesn't give up while the first year has a safe switch.
+  claim if result.decision is :no_safe_switch {
+    every i in 0..period.first_year().count(result.comparison.schedule) {
+      not is_safe(result.comparison, period.from, i)
+    }
+  }
+
+  count = period.first_year().count(comparison.schedule)
   decision: Decision = if comparison.schedule.is_frozen {
     :frozen
   } else if best_switch(comparison, period.from, count) is some(index) {

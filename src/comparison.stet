@@ -13,6 +13,8 @@ pub data Period {
 
 pub Period is cli.Cli { from as "--from YYYY-MM-DD" }
 
+pub fn Period.first_year(self) -> Period { Period { ..self, years: 1 } }
+
 // Counts a schedule's occurrences from its first to the period's last month. If none falls between
 // the first month and then, the next is counted too, so that there's one to switch at.
 pub fn Period.count(self, schedule: Schedule) -> Size {
