@@ -11,3 +11,16 @@
 3. Across the changeover, each of my occurrence numbers appears exactly once, and the dates stay in order.
 4. The changeover never gives a second date to an occurrence that I've already had, and never moves one that I'm waiting for into the past.
 5. If my schedule is frozen, I keep my old dates.
+
+## Other rules
+- `date` knows nothing of the changeover. Unless the schedule is frozen it gives the new date, even for an occurrence that was served on its old one. `dates` has what was served.
+- An occurrence on the `--from` day itself hasn't happened yet.
+- A report, and the year that's searched for a switch, run to the end of their last month. Both always reach the first occurrence after `--from`'s month, however far off that is.
+- `--years` never changes the proposed switch.
+- A schedule with no safe switch has the action `no_safe_switch` and keeps its old dates. That isn't an error.
+- `compare` and `plan` show a frozen schedule's differences too, to say what unfreezing would change.
+- The old module starts from the schedule's first due day, so a 31st that begins in April has already slipped to the 30th.
+- `last-saturday` and `last-sunday` move off the weekend like any other date.
+- Every column and cell of the schedule file is required. Other columns, and spaces around a cell, are ignored. One bad row refuses the whole file.
+- Ids are case-sensitive, and are printed unchanged, with no guard against a spreadsheet reading one as a formula.
+- Dates run from the year 1 to the year 9999.
