@@ -39,8 +39,6 @@ pub fn dates(first: Date, every_months: Int, count: Size) -> List<Date> {
 
   if answer.size != count { fail LegacyError.wrong_count }
   for i in 0..answer.size {
-    invariant is_rising(answer[..i])
-
     if i > 0 and answer[i] <= answer[i - 1] { fail LegacyError.out_of_order }
   }
 
