@@ -19,7 +19,7 @@ Put the schedules in a CSV file, such as schedules.csv:
     $ tmp/main date schedules.csv ann 6
     2027-03-31
 
-**Old dates beside new ones.** `--from` is the first day that the changeover may affect. Reports run from each schedule's first occurrence until five years after that, or `--years N`.
+**Old dates beside new ones.** `--from` is the first day that the changeover may affect. Reports run from each schedule's first occurrence until five years after that day, or `--years N`.
 
     $ tmp/main compare schedules.csv --from 2027-01-06 | head -4
     id,number,old_date,new_date,shift_days
@@ -46,7 +46,7 @@ Put the schedules in a CSV file, such as schedules.csv:
     ann,5,2027-02-26,schedule
     ann,6,2027-03-31,schedule
 
-It exits with 2 for a mistake in the command line or the file, and prints nothing then. It exits with 3 if the old module fails or output is lost, and the report is then incomplete.
+It exits with 2 for a mistake in the command line or the file, before it prints any report. It exits with 3 if the old module fails or output is lost, and the report is then incomplete.
 
 ## How sure it is
 **Proved,** for every schedule and any old dates that pass the check below:
