@@ -4,10 +4,11 @@ import time { Date, YearMonth }
 import ./legacy { is_rising }
 import ./schedule { Schedule, last_month }
 
+pub type FirstDay = Date where it.year >= 1, "can't be before 0001-01-01"
 pub type Years = Int where 1 <= it <= 9999
 
 pub data Period {
-  from: Date,        // the first day that the changeover may affect
+  from: FirstDay,    // the first day that the changeover may affect
   years: Years = 5,  // how many years to look beyond that day
 } where from.year + years <= 9999, "--years goes past the year 9999"
 

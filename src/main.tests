@@ -69,6 +69,23 @@ test "a period has to be given, and has to fit the calendar" with scenarios {
   })
 }
 
+test "a period starts in the year 1 at the earliest" with scenarios {
+  with_rows("ann,0001-01,12,1,no", () => {
+    for command in ["compare", "plan", "dates"] {
+      for from in ["0000-01-06", "0000-12-31"] {
+        expect run_command("{command} in --from {from}")
+          == refused("--from: can't be before 0001-01-01 (see --help)")
+      }
+    }
+
+    expect run_command("dates in --from 0001-01-01 --years 1") == printed("""
+      id,number,date,source
+      ann,1,0001-01-01,schedule
+      ann,2,0002-01-01,schedule
+      """)
+  })
+}
+
 test "plan proposes a switch for each schedule that can have one" with scenarios {
   with_rows("{customers}\ndi,2030-01,1,15,no\ned,2020-01,100000,15,no", () => {
     expect run_command("plan in --from 2027-01-06 --years 1") == printed("""
