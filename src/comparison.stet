@@ -41,6 +41,8 @@ pub fn Comparison.of(schedule: Schedule, period: Period) -> Comparison {
     result.schedule == schedule and result.size() == period.count(schedule)
   }
 
+  claim if succeeds { schedule.was_given(result.old_dates) }
+
   count = period.count(schedule)
   var new_dates = List<Date>()
   for i in 0..count {

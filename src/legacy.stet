@@ -31,6 +31,16 @@ pub spec fn is_rising(dates: [Date]) -> Bool {
 pub fn dates(first: Date, every_months: Int, count: Size) -> List<Date> {
   claim if succeeds { result.size == count and is_rising(result) }
 
+  // The dates are the old module's answer, unchanged, and a good answer is never refused.
+  claim Legacy.occurrences.calls.size == 1
+  claim if succeeds {
+    Legacy.occurrences(first, every_months, count) returned :ok(result)
+  }
+
+  claim every Legacy.occurrences returned reply {
+    if reply is :ok(given) and given.size == count and is_rising(given) { succeeds }
+  }
+
   answer = match Legacy.occurrences(first, every_months, count) {
     :ok(answer) => answer
     :failed(error) => fail LegacyError.failed(error.message)

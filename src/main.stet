@@ -25,6 +25,15 @@ Command is cli.Cli
 // The ways that a run can fail. Each one holds the message for the user.
 type Failure = bad_input(Text) | unfinished(Text)
 
+// No report is made from any old dates but those that the old module gave for that schedule.
+claim before reports.comparison_rows(comparison) {
+  comparison.schedule.was_given(comparison.old_dates)
+}
+
+claim before Changeover.propose(comparison, _) {
+  comparison.schedule.was_given(comparison.old_dates)
+}
+
 fn read_schedules(file: cli.File) -> List<Schedule> {
   text = io.read_text(file.path()) catch e { fail Failure.bad_input("{e}") }
   schedule_file.parse(text) catch e { fail Failure.bad_input("{file}: {e}") }

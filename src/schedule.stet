@@ -2,7 +2,7 @@
 import csv
 import time { Date, YearMonth }
 import ./days { DueDay, move_off_weekend }
-import ./legacy
+import ./legacy { Legacy }
 
 pub type Id = Text where not it.is_blank(), "can't be blank"
 
@@ -73,9 +73,23 @@ pub proof fn never_drifts(schedule: Schedule, number: Int, date: Date) {
   claim schedule.new_date(number) == date
 }
 
+// Whether this is the day on which the first occurrence is due, before any weekend move.
+pub spec fn Schedule.starts_on(self, date: Date) -> Bool {
+  date.year == @first_month.year and date.month == @first_month.month and @day.falls_on(date)
+}
+
+// Whether the old module gave just these dates for this schedule's first due day and interval.
+pub spec fn Schedule.was_given(self, dates: [Date]) -> Bool {
+  any Legacy.occurrences(first, every_months, count) returned :ok(given) {
+    @starts_on(first) and every_months == @every_months and count == dates.size and given == dates
+  }
+}
+
 // Returns the old module's first `count` dates. It only knows a first date and an interval.
 pub fn Schedule.old_dates(self, count: Size) -> List<Date> {
-  claim if succeeds { result.size == count and legacy.is_rising(result) }
+  claim if succeeds {
+    result.size == count and legacy.is_rising(result) and @was_given(result)
+  }
 
   legacy.dates(@day.in_month(@first_month), @every_months, count)
 }
