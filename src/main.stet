@@ -40,6 +40,16 @@ fn read_schedules(file: cli.File) -> List<Schedule> {
 }
 
 fn print_date(schedules: [Schedule], id: Str, number: Number) {
+  // It prints one date, and that's the date of the customer and the occurrence that were asked for.
+  claim if succeeds {
+    any Schedule.date(chosen, asked) returned some(found) {
+      schedules.has(chosen)
+        and chosen.id == id
+        and asked == number
+        and io.printed() == "{found}\n".bytes
+    }
+  }
+
   schedule = schedules.first_where(candidate => candidate.id == id)
     else fail Failure.bad_input("no schedule has the id {id}")
   answer = schedule.date(number) catch e { fail Failure.unfinished("{id}: {e}") }

@@ -39,6 +39,15 @@ test "date refuses an occurrence that doesn't exist" with scenarios {
   })
 }
 
+test "if the old module fails, date has no answer for a frozen schedule" with scenarios {
+  with_rows(customers, () => {
+    Legacy.occurrences.answer_next(:malformed)
+    expect run_command("date in ann 6") == printed("2027-03-31")
+    expect run_command("date in cy 6")
+      == CommandResult { exit_code: 3, stderr: "monthly-dates: cy: the old module didn't answer\n" }
+  })
+}
+
 test "a file that's missing or has a mistake is refused" with scenarios {
   with_rows("ann,2026-10,1,31,no\nbo,2026-10,1,32,no", () => {
     expect run_command("date x ann 1") == refused(`"x": no such file or folder`)

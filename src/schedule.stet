@@ -98,6 +98,13 @@ pub fn Schedule.old_dates(self, count: Size) -> List<Date> {
 // that's still the old module's.
 pub fn Schedule.date(self, number: Int) -> Date? {
   claim if not @is_frozen { succeeds and result == @new_date(number) }
+  claim if succeeds { (result is none) == (@new_date(number) is none) }
+  claim if fails { legacy.dates failed _ }
+  claim if @is_frozen and succeeds and result is some(date) {
+    any legacy.dates returned dates {
+      @was_given(dates) and dates.size == number and dates[number - 1] == date
+    }
+  }
 
   new_date = try @new_date(number)
   if @is_frozen { @old_dates(number)[number - 1] } else { new_date }
