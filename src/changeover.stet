@@ -26,6 +26,16 @@ pub type Changeover {
 fn is_safe(comparison: Comparison, from: Date, index: Int) -> Bool {
   require 0 <= index < comparison.size()
 
+  // It's safe just when no harm comes of it: nothing that gets a new date has happened already or
+  // lands in the past, and everything that keeps its old date comes before the first new one.
+  claim result == every i in 0..comparison.size() {
+    if i >= index {
+      comparison.old_dates[i] >= from and comparison.new_dates[i] >= from
+    } else {
+      comparison.old_dates[i] < comparison.new_dates[index]
+    }
+  }
+
   new_date = comparison.new_dates[index]
   has_not_happened = comparison.old_dates[index] >= from
   follows_previous = index == 0 or comparison.old_dates[index - 1] < new_date

@@ -16,10 +16,24 @@ pub Period is cli.Cli { from as "--from YYYY-MM-DD" }
 
 pub fn Period.first_year(self) -> Period { Period { ..self, years: 1 } }
 
+// Whether an occurrence is reached by looking this many years beyond `from`, to the end of that
+// month. The first one after `from`'s own month always is, unless it's past the calendar's end.
+pub spec fn is_reached(schedule: Schedule, number: Int, from: Date, years: Int) -> Bool {
+  from_month = from.year * 12 + from.month - 1
+  is_next_or_earlier = number == 1 or schedule.month_of(number - 1) <= from_month
+  month = schedule.month_of(number)
+  month < 10_000 * 12 and (month <= from_month + 12 * years or is_next_or_earlier)
+}
+
 // Counts a schedule's occurrences from its first to the period's last month. If none falls between
 // the first month and then, the next is counted too, so that there's one to switch at.
 pub fn Period.count(self, schedule: Schedule) -> Size {
-  claim result <= schedule.count_through(last_month)
+  claim 1 <= result <= schedule.count_through(last_month)
+  claim every number: Int {
+    if number >= 1 {
+      (number <= result) == is_reached(schedule, number, @from, @years)
+    }
+  }
 
   end = YearMonth { year: @from.year + @years, month: @from.month }
   next = schedule.count_through(@from.year_month()) + 1
@@ -56,8 +70,18 @@ pub fn Comparison.size(self) -> Size { @new_dates.size }
 
 // How many days later the new date is than the old one. It's negative if the new one is earlier.
 pub fn Comparison.shift(self, index: Int) -> Int {
+  require 0 <= index < @size()
+  claim result == time.epoch_day(@new_dates[index]) - time.epoch_day(@old_dates[index])
+
   time.days_between(@old_dates[index], @new_dates[index])
 }
 
 // How many days apart the two dates are.
-pub fn Comparison.distance(self, index: Int) -> Int { @shift(index).abs() }
+pub fn Comparison.distance(self, index: Int) -> Int {
+  require 0 <= index < @size()
+  claim result == max(@shift(index), -@shift(index))
+  claim (result == 0) == (@old_dates[index] == @new_dates[index])
+  claim never panics
+
+  @shift(index).abs()
+}
