@@ -5,7 +5,8 @@
 // the other way would be skipped.
 import csv
 import time { Date }
-import ./comparison { Comparison, Period }
+import ./comparison { Comparison, Period, is_reached }
+import ./schedule { last_month }
 
 pub type Decision =
   | switch_at(Size)  // The index of the first occurrence that has its new date.
@@ -68,6 +69,13 @@ fn best_switch(comparison: Comparison, from: Date, count: Size) -> Size? {
   best
 }
 
+// Whether this occurrence is safe to switch at, and in the year that's searched.
+spec fn is_candidate(comparison: Comparison, from: Date, index: Int) -> Bool {
+  0 <= index < comparison.size()
+    and is_reached(comparison.schedule, index + 1, from, 1)
+    and is_safe(comparison, from, index)
+}
+
 // Only the period's first year is searched, so that the drift ends soon, and so that reports over
 // different numbers of years agree on the switch.
 pub fn Changeover.propose(take comparison: Comparison, period: Period) -> Changeover {
@@ -81,6 +89,17 @@ pub fn Changeover.propose(take comparison: Comparison, period: Period) -> Change
     }
   }
 
+  // The switch is in the first year. No other there moves less, or as little and comes earlier.
+  claim if result.decision is :switch_at(best) {
+    compared = result.comparison
+    is_candidate(compared, period.from, best) and every i in 0..compared.size() {
+      if is_candidate(compared, period.from, i) {
+        compared.distance(best) < compared.distance(i)
+          or compared.distance(best) == compared.distance(i) and best <= i
+      }
+    }
+  }
+
   count = period.first_year().count(comparison.schedule)
   decision: Decision = if comparison.schedule.is_frozen {
     :frozen
@@ -91,6 +110,40 @@ pub fn Changeover.propose(take comparison: Comparison, period: Period) -> Change
   }
 
   Changeover { comparison, from: period.from, decision }
+}
+
+// Reports over different numbers of years agree on the switch, if the old module's dates agree.
+pub proof fn years_never_change_the_switch(
+  a: Comparison,
+  b: Comparison,
+  short: Period,
+  long: Period,
+) {
+  require a.schedule == b.schedule and short.from == long.from
+  require a.size() == short.count(a.schedule) and b.size() == long.count(b.schedule)
+  require every i in 0..min(a.size(), b.size()) { a.old_dates[i] == b.old_dates[i] }
+
+  claim Changeover.propose(a, short).decision == Changeover.propose(b, long).decision
+}
+
+// The harm: a customer is left on drifting dates for good. That can't happen if the old dates stay
+// in their own months, and any occurrence is left after `from`'s month.
+pub proof fn nobody_is_left_behind(comparison: Comparison, period: Period) {
+  require comparison.size() == period.count(comparison.schedule)
+  require not comparison.schedule.is_frozen
+  require every i, date in comparison.old_dates {
+    date.year * 12 + date.month - 1 == comparison.schedule.month_of(i + 1)
+  }
+
+  require comparison.schedule.count_through(period.from.year_month())
+    < comparison.schedule.count_through(last_month)
+
+  claim Changeover.propose(comparison, period).decision is :switch_at(_)
+  prove is_candidate(
+    comparison,
+    period.from,
+    comparison.schedule.count_through(period.from.year_month()),
+  )
 }
 
 pub type Source = old_module | schedule
