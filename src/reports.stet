@@ -1,7 +1,7 @@
 // The rows that the commands print as CSV.
 import csv
 import time { Date }
-import ./changeover { Changeover }
+import ./changeover { Changeover, Occurrence }
 import ./comparison { Comparison }
 
 pub data ComparisonRow { id: Text, number: Int, old_date: Date, new_date: Date, shift_days: Int }
@@ -9,6 +9,15 @@ pub data ComparisonRow { id: Text, number: Int, old_date: Date, new_date: Date, 
 pub ComparisonRow is csv.Csv
 
 pub fn comparison_rows(comparison: Comparison) -> List<ComparisonRow> {
+  claim result.size == comparison.size()
+  claim every i, row in result {
+    row.id == comparison.schedule.id
+      and row.number == i + 1
+      and row.old_date == comparison.old_dates[i]
+      and comparison.schedule.new_date(row.number) == row.new_date
+      and time.epoch_day(row.old_date) + row.shift_days == time.epoch_day(row.new_date)
+  }
+
   List.filled_by(comparison.size(), index => ComparisonRow {
     id: comparison.schedule.id,
     number: index + 1,
@@ -32,7 +41,41 @@ pub data PlanRow {
 
 pub PlanRow is csv.Csv
 
+// Whether a row of `plan` tells the truth about that schedule's rows of `dates`.
+spec fn PlanRow.describes(self, listed: [Occurrence]) -> Bool {
+  @compared == listed.size and listed.all(row => row.id == @id) and match @switch_at {
+    some(number) => 1 <= number <= listed.size
+      and listed.all(row => (row.source == :schedule) == (row.number >= number))
+      and @first_new_date == listed[number - 1].date
+      and if number == 1 {
+        @last_old_date is none
+      } else {
+        @last_old_date == listed[number - 2].date
+      }
+    none => listed.all(row => row.source == :old_module)
+      and @first_new_date is none
+      and @last_old_date is none
+  }
+}
+
 pub fn plan_row(changeover: Changeover) -> PlanRow {
+  claim if changeover.occurrences() returns listed { result.describes(listed) }
+  claim result.action
+    == if changeover.comparison.schedule.is_frozen {
+      "frozen"
+    } else if result.switch_at is none {
+      "no_safe_switch"
+    } else {
+      "switch"
+    }
+
+  // The figures sum up that schedule's rows of `compare`.
+  claim if comparison_rows(changeover.comparison) returns rows {
+    result.differing == rows.count(row => row.old_date != row.new_date)
+      and rows.all(row => row.shift_days.abs() <= result.max_shift_days)
+      and rows.any(row => row.shift_days.abs() == result.max_shift_days)
+  }
+
   comparison = changeover.comparison
   distances = List.filled_by(comparison.size(), index => comparison.distance(index))
   row = PlanRow {
