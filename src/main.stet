@@ -63,6 +63,15 @@ fn print_report<Row: csv.Csv + Owned>(
   period: Period,
   rows_of: fn(Comparison) -> List<Row>,
 ) {
+  // Each schedule has its turn once, in the file's order, and a failure is never passed over.
+  claim before Comparison.of(schedule, given) {
+    schedules.get(Comparison.of.calls.size) == schedule and given == period
+  }
+
+  claim if succeeds {
+    Comparison.of.calls.size == schedules.size and Comparison.of never failed and print never failed
+  }
+
   var writer = csv.Writer.for_programs(',', line_ending: :lf)
   writer.write_header<Row>()
   print(writer.take_text())

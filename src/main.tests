@@ -1,5 +1,6 @@
 // These tests run the real main on a simulated machine, with the real Python.
 import server/scenarios { CommandResult, run_command, start_command }
+import ./helpers { day_list }
 import ./legacy { Legacy }
 
 const header = "id,first_month,every_months,day,frozen\n"
@@ -143,6 +144,18 @@ test "a failure in the old module stops the report with 3" with scenarios {
       exit_code: 3,
       stdout: "id,number,date,source\n",
       stderr: "monthly-dates: ann: the old module gave the wrong number of dates\n",
+    }
+  })
+}
+
+test "a report stops at the schedule where the old module fails" with scenarios {
+  with_rows("ann,2027-01,12,6,no\nbo,2027-01,12,7,no\ncy,2027-01,12,8,no", () => {
+    Legacy.occurrences.answer_next(:ok(day_list("2027-01-06 2028-01-06")))
+    Legacy.occurrences.answer_next(:ok(day_list("2027-01-07 2027-01-07")))
+    expect run_command("dates in --from 2027-01-06 --years 1") == CommandResult {
+      exit_code: 3,
+      stdout: "id,number,date,source\nann,1,2027-01-06,schedule\nann,2,2028-01-06,schedule\n",
+      stderr: "monthly-dates: bo: the old module gave dates that repeat or go backward\n",
     }
   })
 }
