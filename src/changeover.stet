@@ -81,6 +81,7 @@ spec fn is_candidate(comparison: Comparison, from: Date, index: Int) -> Bool {
 pub fn Changeover.propose(take comparison: Comparison, period: Period) -> Changeover {
   require comparison.size() == period.count(comparison.schedule)
   claim result.comparison == old comparison and result.from == period.from
+  claim never panics
 
   // It doesn't give up while the first year has a safe switch.
   claim if result.decision is :no_safe_switch {
@@ -154,6 +155,8 @@ pub Occurrence is csv.Csv
 
 // Returns the dates that the customer gets, before the changeover and after it.
 pub fn Changeover.occurrences(self) -> List<Occurrence> {
+  claim never panics
+
   // Each number appears exactly once, and the dates are in order.
   claim result.size == @comparison.size()
   claim every i in 0..result.size {
@@ -185,6 +188,8 @@ pub fn Changeover.occurrences(self) -> List<Occurrence> {
 }
 
 fn Changeover.occurrence(self, index: Int) -> Occurrence {
+  require 0 <= index < @comparison.size()
+
   (id, number) = (@comparison.schedule.id, index + 1)
   if @decision is :switch_at(first) and index >= first {
     Occurrence { id, number, date: @comparison.new_dates[index], source: :schedule }

@@ -46,7 +46,7 @@ pub type Comparison {
   pub readonly old_dates: List<Date>,
   pub readonly new_dates: List<Date>,
 }
-  claim @old_dates.size == @new_dates.size
+  claim @old_dates.size == @new_dates.size and @new_dates.size >= 1
   claim is_rising(@old_dates) and is_rising(@new_dates)
   claim every i in 0..@new_dates.size { @schedule.new_date(i + 1) == @new_dates[i] }
 

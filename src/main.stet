@@ -1,6 +1,8 @@
 // monthly-dates COMMAND FILE ...
 //
 // Reads the command line and the schedule file, and prints what was asked for.
+must only panic explicitly
+
 import cli
 import csv
 import io

@@ -9,6 +9,7 @@ pub data ComparisonRow { id: Text, number: Int, old_date: Date, new_date: Date, 
 pub ComparisonRow is csv.Csv
 
 pub fn comparison_rows(comparison: Comparison) -> List<ComparisonRow> {
+  claim never panics
   claim result.size == comparison.size()
   claim every i, row in result {
     row.id == comparison.schedule.id
@@ -59,6 +60,7 @@ spec fn PlanRow.describes(self, listed: [Occurrence]) -> Bool {
 }
 
 pub fn plan_row(changeover: Changeover) -> PlanRow {
+  claim never panics
   claim if changeover.occurrences() returns listed { result.describes(listed) }
   claim result.action
     == if changeover.comparison.schedule.is_frozen {
