@@ -1,5 +1,6 @@
 // Asks the old Python module, legacy/recurring.py, for its dates. legacy.py answers the port.
 import glue
+import tasks
 import time { Date }
 
 pub port Legacy {
@@ -26,27 +27,35 @@ pub spec fn is_rising(dates: [Date]) -> Bool {
   }
 }
 
+fn ask(first: Date, every_months: Int, count: Size) -> List<Date> {
+  // The call panics if Python's process dies, so it has a task of its own.
+  reply = tasks.isolated(() => Legacy.occurrences(first, every_months, count)) catch _ {
+    fail LegacyError.no_answer
+  }
+
+  match reply {
+    :ok(answer) => answer
+    :failed(error) => fail LegacyError.failed(error.message)
+    :timed_out | :canceled | :malformed => fail LegacyError.no_answer
+  }
+}
+
 // Returns the first `count` dates of a service. Nothing is proved about the Python, so what the
 // changeover relies on is checked here.
 pub fn dates(first: Date, every_months: Int, count: Size) -> List<Date> {
   claim if succeeds { result.size == count and is_rising(result) }
 
-  // The dates are the old module's answer, unchanged, and a good answer is never refused.
-  claim Legacy.occurrences.calls.size == 1
+  // The dates are the old module's answer, unchanged, and a good answer passes the check.
+  claim Legacy.occurrences.calls.size <= 1
   claim if succeeds {
     Legacy.occurrences(first, every_months, count) returned :ok(result)
   }
 
-  claim every Legacy.occurrences returned reply {
-    if reply is :ok(given) and given.size == count and is_rising(given) { succeeds }
+  claim every ask returned given {
+    if given.size == count and is_rising(given) { succeeds }
   }
 
-  answer = match Legacy.occurrences(first, every_months, count) {
-    :ok(answer) => answer
-    :failed(error) => fail LegacyError.failed(error.message)
-    :timed_out | :canceled | :malformed => fail LegacyError.no_answer
-  }
-
+  answer = ask(first, every_months, count)
   if answer.size != count { fail LegacyError.wrong_count }
   for i in 0..answer.size {
     if i > 0 and answer[i] <= answer[i - 1] { fail LegacyError.out_of_order }

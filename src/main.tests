@@ -1,4 +1,6 @@
 // These tests run the real main on a simulated machine, with the real Python.
+import sim
+import time { Date }
 import server/scenarios { CommandResult, run_command, start_command }
 import ./helpers { day_list }
 import ./legacy { Legacy }
@@ -156,6 +158,26 @@ test "a report stops at the schedule where the old module fails" with scenarios 
       exit_code: 3,
       stdout: "id,number,date,source\nann,1,2027-01-06,schedule\nann,2,2028-01-06,schedule\n",
       stderr: "monthly-dates: bo: the old module gave dates that repeat or go backward\n",
+    }
+  })
+}
+
+// A call of the real Python panics like this if its process is killed.
+shared type CrashingModule {}
+
+CrashingModule is Legacy {
+  fn occurrences(self, _first: Date, _every_months: Int, _count: Size) -> Legacy.occurrences {
+    panic("the library's process ended")
+  }
+}
+
+test "a crash of the old module ends with 3" with Legacy = CrashingModule {}, scenarios {
+  sim.allow_panics(1)
+  with_rows(customers, () => {
+    expect run_command("dates in --from 2027-01-06") == CommandResult {
+      exit_code: 3,
+      stdout: "id,number,date,source\n",
+      stderr: "monthly-dates: ann: the old module didn't answer\n",
     }
   })
 }
