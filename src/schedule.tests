@@ -1,4 +1,5 @@
 import ./helpers { day, day_list, schedule_of }
+import ./model
 
 fn Schedule.first_new_dates(self, count: Int) -> List<Date> {
   List.filled_by(count, i => @new_date(i + 1) else panic("it's within the calendar"))
@@ -35,21 +36,6 @@ test "occurrences run from 1 to the end of the calendar" {
   expect schedule_of("2027-01", Int.max_value(), "6").new_date(2) is none
 }
 
-// The model steps through the months, and looks at every day in the one that it reaches.
-fn model_date(schedule: Schedule, number: Int) -> Date? {
-  var month: YearMonth = schedule.first_month
-  for _ in 1..number { month = try month.plus_months(schedule.every_months) }
-  all_days = month.first_day().through(month.last_day())
-  due = try match schedule.day {
-    :numbered(wanted) => all_days.last_where(date => date.day <= wanted)
-    :last_weekday => all_days.last_where(date => date.weekday() <= 5)
-    :last(name) => all_days.last_where(date => days.Weekday.all[date.weekday() - 1] == name)
-  }
-
-  working_days = all_days.filter(date => date.weekday() <= 5)
-  working_days.first_where(date => date >= due) else working_days.last()
-}
-
 type Small = Int where 1 <= it <= 200
 
 test "matches a model that walks the calendar" (
@@ -59,5 +45,30 @@ test "matches a model that walks the calendar" (
   number: Small,
 ) {
   schedule = Schedule { id: "ann", first_month, every_months, day: due_day, is_frozen: false }
-  expect schedule.new_date(number) == model_date(schedule, number)
+  expect schedule.new_date(number) == model.new_date(schedule, number)
+}
+
+// These run the real Python, so they'd notice if someone mended its drift.
+test "a frozen schedule's date matches a model of the old module" (
+  first_month: FirstMonth,
+  every_months: Small,
+  due_day: DueDay,
+  number: Small,
+) {
+  schedule = Schedule { id: "ann", first_month, every_months, day: due_day, is_frozen: true }
+  expect schedule.date(number) == model.old_date(schedule, number)
+}
+
+// The first months span a leap year, and the later dates cross 2100, which isn't one.
+test "every day that can slip matches that model, from any month and at any short interval" {
+  for first_month in day("2095-01-01").year_month().through(day("2096-12-01").year_month()) {
+    for every_months in 1..=13 {
+      for due_day in ["28", "29", "30", "31", "last-weekday", "last-friday", "last-sunday"] {
+        schedule = schedule_of("{first_month}", every_months, due_day)
+        for index, date in schedule.old_dates(14) {
+          expect model.old_date(schedule, index + 1) == date
+        }
+      }
+    }
+  }
 }
