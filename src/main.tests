@@ -1,9 +1,11 @@
 // These tests run the real main on a simulated machine, with the real Python.
 import sim
-import time { Date }
+import time { Date, YearMonth }
 import server/scenarios { CommandResult, run_command, start_command }
-import ./helpers { day_list }
+import ./days { DueDay }
+import ./helpers { day, day_list, schedule_of }
 import ./legacy { Legacy }
+import ./model
 
 const header = "id,first_month,every_months,day,frozen\n"
 const customers = """
@@ -180,4 +182,78 @@ test "a crash of the old module ends with 3" with Legacy = CrashingModule {}, sc
       stderr: "monthly-dates: ann: the old module didn't answer\n",
     }
   })
+}
+
+// Expects all that the three reports print to be what the model says.
+fn expect_model_reports(schedules: [Schedule], from: Date, years: Int) {
+  var rows = "", expected = model.Reports {}
+  for schedule in schedules {
+    frozen = if schedule.is_frozen { "yes" } else { "no" }
+    rows.add(
+      "{schedule.id},{schedule.first_month},{schedule.every_months},{schedule.day},{frozen}\n"
+    )
+    expected.add(schedule, from, years)
+  }
+
+  with_rows(rows, () => {
+    for (command, lines) in [
+      ("compare", expected.compare),
+      ("plan", expected.plan),
+      ("dates", expected.dates),
+    ] {
+      result = run_command("{command} in --from {from} --years {years}")
+      expect result.exit_code == 0 and result.stderr == ""
+      (_heading, rest) = result.stdout.cut('\n')
+      expect rest == lines[..]
+    }
+  })
+}
+
+type Months = Int where 1 <= it <= 60
+type FewYears = Int where 1 <= it <= 3
+type DayOffset = Int where 0 <= it <= 2000
+
+data Customer { start: Months, every_months: Months, due_day: DueDay, is_frozen: Bool }
+
+test "the reports match a plain model" (
+  customers_in_file: [Customer; 4],
+  offset: DayOffset,
+  years: FewYears,
+) with scenarios {
+  var schedules = List<Schedule>()
+  for index, customer in customers_in_file {
+    first_month = YearMonth { year: 2024 + customer.start / 12, month: customer.start % 12 + 1 }
+    schedule = schedule_of("{first_month}", customer.every_months, "{customer.due_day}")
+    schedules.push(Schedule { ..schedule, id: "c{9 - index}", is_frozen: customer.is_frozen })
+  }
+
+  expect_model_reports(
+    schedules,
+    Date.from_day_number(day("2025-01-01").day_number() + offset),
+    years,
+  )
+}
+
+// A --from between an occurrence's two dates is where one could be skipped or doubled.
+test "the reports match the model around a month's end, and at the calendar's ends" with scenarios {
+  (first_month, from) = each(
+    ("2027-01", "2028-01-27"),
+    ("2027-01", "2028-01-28"),
+    ("2027-01", "2028-01-29"),
+    ("2027-01", "2028-01-31"),
+    ("2027-01", "2028-02-01"),
+    ("0001-01", "0001-01-01"),
+    ("9997-12", "9998-12-31"),
+  )
+  var schedules = List<Schedule>()
+  for every_months in [1, 3, 12, 13, 25, Int.max_value()] {
+    for due_day in ["1", "29", "31", "last-weekday", "last-monday", "last-sunday"] {
+      for is_frozen in [false, true] {
+        schedule = schedule_of(first_month, every_months, due_day)
+        schedules.push(Schedule { ..schedule, id: "c{schedules.size}", is_frozen })
+      }
+    }
+  }
+
+  expect_model_reports(schedules, day(from), 1)
 }

@@ -41,3 +41,60 @@ pub fn old_date(schedule: Schedule, number: Int) -> Date? {
 
   off_weekend(due)
 }
+
+// What the three reports say about one schedule, without their headings.
+pub data Reports { compare: Text = "", plan: Text = "", dates: Text = "" }
+
+data Pair { number: Int, old_date: Date, new_date: Date }
+
+fn Pair.shift(self) -> Int { @new_date.day_number() - @old_date.day_number() }
+
+// Lists occurrences to the end of the last month, and until one is after `from`'s month.
+fn pairs_until(schedule: Schedule, from: Date, years: Int) -> List<Pair> {
+  last_month = YearMonth { year: from.year + years, month: from.month }
+  var pairs = List<Pair>()
+  loop {
+    number = pairs.size + 1
+    new = new_date(schedule, number) else return pairs
+    has_next = pairs.any(pair => pair.new_date.year_month() > from.year_month())
+    if has_next and new.year_month() > last_month { return pairs }
+    before = old_date(schedule, number) else panic("it's in the same month as the new date")
+    pairs.push(Pair { number, old_date: before, new_date: new })
+  }
+}
+
+fn switch_of(schedule: Schedule, from: Date) -> Pair? {
+  if schedule.is_frozen { return none }
+  pairs = pairs_until(schedule, from, 1)
+  safe = pairs.filter(pair => {
+    is_in_order = pairs[..pair.number - 1].all(earlier => earlier.old_date < pair.new_date)
+    pair.old_date >= from and pair.new_date >= from and is_in_order
+  })
+
+  try safe.min_by(pair => (pair.shift().abs(), pair.number))
+}
+
+pub fn Reports.add(edit self, schedule: Schedule, from: Date, years: Int) {
+  pairs = pairs_until(schedule, from, years)
+  switch = switch_of(schedule, from)
+  for pair in pairs {
+    start = "{schedule.id},{pair.number}"
+    @compare.add("{start},{pair.old_date},{pair.new_date},{pair.shift()}\n")
+    if switch is some(first) and pair.number >= first.number {
+      @dates.add("{start},{pair.new_date},schedule\n")
+    } else {
+      @dates.add("{start},{pair.old_date},old_module\n")
+    }
+  }
+
+  differing = pairs.count(pair => pair.old_date != pair.new_date)
+  max_shift = pairs.map(pair => pair.shift().abs()).max() else panic("there's a first occurrence")
+  figures = "{pairs.size},{differing},{max_shift}"
+  if switch is some(first) {
+    last_old = if first.number == 1 { "" } else { "{pairs[first.number - 2].old_date}" }
+    @plan.add("{schedule.id},switch,{figures},{first.number},{last_old},{first.new_date}\n")
+  } else {
+    action = if schedule.is_frozen { "frozen" } else { "no_safe_switch" }
+    @plan.add("{schedule.id},{action},{figures},,,\n")
+  }
+}
