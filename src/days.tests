@@ -23,6 +23,21 @@ expect DueDay.read("last-weekday") == :last_weekday
 expect DueDay.read("last-tuesday") == :last(:tuesday)
 expect DueDay.read(each("", "0", "32", "-1", "last", "last-", "friday", "last-fri")) is none
 
+// The code, its claim and the model all number a weekday by its place in Weekday.
+test "each name stands for its own day of the week" {
+  (name, date) = each(
+    ("monday", "2027-02-22"),
+    ("tuesday", "2027-02-23"),
+    ("wednesday", "2027-02-24"),
+    ("thursday", "2027-02-25"),
+    ("friday", "2027-02-26"),
+    ("saturday", "2027-02-27"),
+    ("sunday", "2027-02-28"),
+  )
+  due_day = DueDay.read("last-{name}") else panic("it's a due day")
+  expect due_in(due_day, "2027-02") == date
+}
+
 test "a due day reads back" (due_day: DueDay) { expect DueDay.read("{due_day}") == due_day }
 
 // These 28 years have every kind of month, starting on every day of the week.
