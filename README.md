@@ -46,16 +46,28 @@ Put the schedules in a CSV file, such as schedules.csv:
     ann,5,2027-02-26,schedule
     ann,6,2027-03-31,schedule
 
-It exits with 2 for a mistake in the command line or the file, before it prints any report. It exits with 3 if the old module fails or output is lost, and the report is then incomplete.
+It exits with 2 for a mistake in the command line or the file, before it prints any report. It exits with 3 if the old module fails or output is lost, and the report is then incomplete. If the reader of its output goes away, as with `| head`, it ends quietly with 141.
 
 ## How sure it is
-**Proved,** for every schedule and any old dates that pass the check below:
+**Proved,** for every schedule and any answer from the old module that passes the check below:
 - A new date is the schedule's due day in that occurrence's own month, moved off a weekend as described above. No earlier occurrence affects it.
+- The old dates behind every report are the old module's own answer, unchanged, for that schedule's first due day and interval.
+- What `date` prints is for the id and the number that were asked for. It's that occurrence's old date if the schedule is frozen, and its new date otherwise.
+- A report that finishes has compared each schedule once, in order, from its first occurrence to the end of the period's last month. It always reaches the first occurrence after `--from`'s month, if there's one by 9999.
 - In the list that `dates` prints from, each number from 1 on appears exactly once, and the dates rise. Those before the switch are the old ones, and the rest are the new ones.
-- In that list, an occurrence whose old date is before `--from` keeps it, and no other is moved to before `--from`.
-- In that list, a frozen schedule has only its old dates.
-- A schedule that isn't frozen switches if any of the occurrences that are searched is safe.
+- In that list, an occurrence whose old date is before `--from` keeps it, and no other is moved to before `--from`. A frozen schedule has only its old dates.
+- A schedule that isn't frozen switches if its first year has a safe occurrence. The switch is the safe one there that moves by the fewest days, and the earliest of those.
+- There is such a switch if the old dates stay in their own months and an occurrence is left after `--from`'s month. `--years` doesn't change it, if the old module gives the same dates when it's asked for more.
+- A row of `compare` has that occurrence's two dates and the days between them. A row of `plan` has the same switch, and the same dates on either side of it, as the list for `dates`, and its figures sum up the rows of `compare`.
+- No index in the program's own Stet code is out of range, and no arithmetic there overflows.
+
+**Where the proofs stop:** they begin with the schedules and the options once those have been read. For the three reports they end with the rows, before those are written as CSV. They don't see into the Python.
 
 **Checked on every call:** the old module gives as many dates as it was asked for, in rising order, and no two schedules share an id.
 
-**Only tested:** the Python and what it's asked for, that both sides move a weekend alike, how far a report or the search for a switch runs, the measure of which date moves least, a frozen schedule's answer from `date`, the figures in `compare` and `plan`, and reading and printing CSV.
+**Only tested:**
+- The Python: that it drifts as it always has, keeps each date in its own month, gives the same dates when it's asked for more, and moves a weekend as the new dates do. So it's only tested that an *old* date is never on a weekend.
+- Reading the command line and the file, including which day a name such as `last-friday` stands for, and passing on what was read.
+- Writing each row as CSV, and the exit codes.
+
+The tests compare the real Python, and the rows that the three reports print, with a slow, plain model in [src/model.tests](src/model.tests).
