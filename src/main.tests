@@ -61,6 +61,13 @@ test "a file that's missing or has a mistake is refused" with scenarios {
   })
 }
 
+test "a row that's pasted again with a no-break space after its id is refused" with scenarios {
+  with_rows("ann,2026-10,12,31,no\nann\u{a0},2026-10,12,31,no", () => {
+    expect run_command("dates in --from 2027-01-06 --years 1")
+      == refused("in: id: can't begin or end with a blank character, on line 3")
+  })
+}
+
 test "compare lists the old and the new date of each occurrence" with scenarios {
   with_rows("\"Lee, Bo\",2026-08,3,last-friday,no", () => {
     expect run_command("compare in --from 2026-10-01 --years 1") == printed("""
