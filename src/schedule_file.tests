@@ -22,6 +22,30 @@ test "an id can't be used twice" {
   ) fails RepeatedId { id: "ann" }
 }
 
+fn blank_characters() -> List<Char> {
+  List
+    .filled_by(0x1_0000, code => Char.of(u32(code)))
+    .filter_map(c => c)
+    .filter(c => "{c}".is_blank())
+}
+
+test "no blank character at either end of an id makes a second customer" {
+  blank = each(blank_characters())
+  padded = each("{blank}ann", "ann{blank}", " {blank} ann", "ann {blank} ")
+  message = refusal("{header}ann,2025-01,1,31,no\n\"{padded}\",2025-01,1,31,no\n")
+  expect message
+    == if blank is ' ' | '\t' {
+      "more than one schedule has the id ann"
+    } else {
+      "id: can't begin or end with a blank character, on line 3"
+    }
+}
+
+test "an id may have a blank character inside it, and any letters at its ends" {
+  id = "É{each(blank_characters())}李"
+  expect parse("{header}\"{id}\",2025-01,1,31,no\n").map(schedule => schedule.id) == [id]
+}
+
 test "a cell that doesn't fit is refused, with its column and line" {
   (row, column) = each(
     (" ,2025-01,1,31,no", "id"),
