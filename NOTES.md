@@ -23,4 +23,5 @@
 - `last-saturday` and `last-sunday` move off the weekend like any other date.
 - Every column and cell of the schedule file is required. Other columns, and spaces around a cell, are ignored. One bad row refuses the whole file.
 - Ids are case-sensitive, and are printed unchanged, with no guard against a spreadsheet reading one as a formula.
+- An id that begins or ends with any other blank character, such as a no-break space, a zero-width space or a line break, is refused.
 - Dates run from the year 1 to the year 9999. A `--from` before the year 1 is refused, and so is one that `--years` takes past 9999.

@@ -1,10 +1,16 @@
 // A customer's original schedule, from which any occurrence is calculated directly.
 import csv
 import time { Date, YearMonth }
+import unicode
 import ./days { DueDay, move_off_weekend }
 import ./legacy { Legacy }
 
-pub type Id = Text where not it.is_blank(), "can't be blank"
+// An id with something unseen at one end, such as a no-break space, would pass for another one.
+pub type Id = Text
+  where not it.is_blank(), "can't be blank",
+    it == without_blank_ends(it), "can't begin or end with a blank character"
+
+fn without_blank_ends(text: Str) -> Str { unicode.trim_where(text, c => "{c}".is_blank()) }
 
 // The old module's calendar has no year 0.
 pub type FirstMonth = YearMonth where it.year >= 1, "can't be before 0001-01"
