@@ -1,3 +1,4 @@
+import sim
 import ./helpers { day, day_list }
 
 // These run the real Python.
@@ -20,6 +21,14 @@ test "a weekend date goes to Monday, or to Friday at the end of a month" {
 test "the calendar's last date is reached, and an exception past it is reported" {
   expect dates(day("9999-12-31"), 1, 1) == day_list("9999-12-31")
   expect dates(day("9999-12-31"), 1, 2) fails :failed("ValueError: year 10000 is out of range")
+}
+
+// With an interval of 0 it would never reach the calendar's end, which is all that limits a count.
+test "the old module isn't asked about an interval below 1" {
+  sim.allow_panics(1)
+  every_months: Int = each(0, -1)
+  _ = tasks.isolated(() => dates(day("2027-01-06"), every_months, 2)) catch _ { [] }
+  expect Legacy.occurrences never called
 }
 
 // These set the Python's answer.
