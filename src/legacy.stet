@@ -3,8 +3,11 @@ import glue
 import tasks
 import time { Date }
 
+// A number of months. With 0, the old module would repeat one date for as long as it was asked to.
+pub type Interval = Int where it >= 1
+
 pub port Legacy {
-  occurrences(first: Date, every_months: Int, count: Size) readonly within forever
+  occurrences(first: Date, every_months: Interval, count: Size) readonly within forever
     -> ok(List<Date>) | failed(glue.LibraryError)
 }
 

@@ -4,7 +4,7 @@ import time { Date, YearMonth }
 import server/scenarios { CommandResult, run_command, start_command }
 import ./days { DueDay }
 import ./helpers { day, day_list, schedule_of }
-import ./legacy { Legacy }
+import ./legacy { Interval, Legacy }
 import ./model
 
 const header = "id,first_month,every_months,day,frozen\n"
@@ -175,7 +175,7 @@ test "a report stops at the schedule where the old module fails" with scenarios 
 shared type CrashingModule {}
 
 CrashingModule is Legacy {
-  fn occurrences(self, _first: Date, _every_months: Int, _count: Size) -> Legacy.occurrences {
+  fn occurrences(self, _first: Date, _every_months: Interval, _count: Size) -> Legacy.occurrences {
     panic("the library's process ended")
   }
 }

@@ -3,7 +3,7 @@ import csv
 import time { Date, YearMonth }
 import unicode
 import ./days { DueDay, move_off_weekend }
-import ./legacy { Legacy }
+import ./legacy { Interval, Legacy }
 
 // An id with something unseen at one end, such as a no-break space, would pass for another one.
 pub type Id = Text
@@ -14,7 +14,6 @@ fn without_blank_ends(text: Str) -> Str { unicode.trim_where(text, c => "{c}".is
 
 // The old module's calendar has no year 0.
 pub type FirstMonth = YearMonth where it.year >= 1, "can't be before 0001-01"
-pub type Interval = Int where it >= 1
 
 pub data Schedule {
   id: Id,
