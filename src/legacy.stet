@@ -30,7 +30,7 @@ pub spec fn is_rising(dates: [Date]) -> Bool {
   }
 }
 
-fn ask(first: Date, every_months: Int, count: Size) -> List<Date> {
+fn ask(first: Date, every_months: Interval, count: Size) -> List<Date> {
   // The call panics if Python's process dies, so it has a task of its own.
   reply = tasks.isolated(() => Legacy.occurrences(first, every_months, count)) catch _ {
     fail LegacyError.no_answer
@@ -45,7 +45,7 @@ fn ask(first: Date, every_months: Int, count: Size) -> List<Date> {
 
 // Returns the first `count` dates of a service. Nothing is proved about the Python, so what the
 // changeover relies on is checked here.
-pub fn dates(first: Date, every_months: Int, count: Size) -> List<Date> {
+pub fn dates(first: Date, every_months: Interval, count: Size) -> List<Date> {
   claim if succeeds { result.size == count and is_rising(result) }
 
   // The dates are the old module's answer, unchanged, and a good answer passes the check.
