@@ -102,6 +102,18 @@ fn report_error(exit_code: u8, message: Str) -> u8 {
 }
 
 fn run(command: Command) {
+  // A switch that was proposed for another --from could skip or double an occurrence.
+  claim before Changeover.propose(_, period) {
+    command is :plan(_, asked) | :dates(_, asked) and asked == period
+  }
+
+  // A report covers all of the schedules that were read, over the period that was asked for.
+  claim before print_report(schedules, period, _) {
+    command is :compare(_, asked) | :plan(_, asked) | :dates(_, asked)
+      and asked == period
+      and any schedule_file.parse returned all { all == schedules }
+  }
+
   match command {
     :date(file, id, number) => print_date(read_schedules(file), id, number)
     :compare(file, period) => print_report(read_schedules(file), period, reports.comparison_rows)
