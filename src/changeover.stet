@@ -85,9 +85,7 @@ pub fn Changeover.propose(take comparison: Comparison, period: Period) -> Change
 
   // It doesn't give up while the first year has a safe switch.
   claim if result.decision is :no_safe_switch {
-    every i in 0..period.first_year().count(result.comparison.schedule) {
-      not is_safe(result.comparison, period.from, i)
-    }
+    every i in 0..result.comparison.size() { not is_candidate(result.comparison, period.from, i) }
   }
 
   // The switch is in the first year. No other there moves less, or as little and comes earlier.

@@ -56,6 +56,7 @@ pub fn Comparison.of(schedule: Schedule, period: Period) -> Comparison {
   }
 
   claim if succeeds { schedule.was_given(result.old_dates) }
+  claim if fails { legacy.dates failed _ }
 
   count = period.count(schedule)
   var new_dates = List<Date>()
