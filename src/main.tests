@@ -1,4 +1,5 @@
 // These tests run the real main on a simulated machine, with the real Python.
+import glue
 import sim
 import time { Date, YearMonth }
 import server/scenarios { CommandResult, run_command, start_command }
@@ -167,6 +168,19 @@ test "a report stops at the schedule where the old module fails" with scenarios 
       exit_code: 3,
       stdout: "id,number,date,source\nann,1,2027-01-06,schedule\nann,2,2028-01-06,schedule\n",
       stderr: "monthly-dates: bo: the old module gave dates that repeat or go backward\n",
+    }
+  })
+}
+
+test "an exception in the old module is shown, and ends with 3" with scenarios {
+  with_rows(customers, () => {
+    Legacy.occurrences.answer_next(:failed(glue.LibraryError {
+      message: "ValueError: no such day",
+    }))
+
+    expect run_command("date in cy 6") == CommandResult {
+      exit_code: 3,
+      stderr: "monthly-dates: cy: the old module failed: ValueError: no such day\n",
     }
   })
 }

@@ -33,5 +33,12 @@ expect_text out 2027-03-29
 expect_exit 2 "$PROGRAM" date missing ann 1
 expect_text err 'no such file or folder'
 
+# Output that's lost, here because standard output is closed, mustn't pass for a whole report.
+without_output() { "$@" >&-; }
+for command in 'date in ann 6' 'dates in --from 2027-01-06'; do
+  expect_exit 3 without_output "$PROGRAM" $command
+  expect_text err 'the output is incomplete'
+done
+
 expect_exit 0 "$PROGRAM" --help
 expect_text out usage
