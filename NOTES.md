@@ -21,7 +21,9 @@
 - `compare` and `plan` show a frozen schedule's differences too, to say what unfreezing would change.
 - The old module starts from the schedule's first due day, so a 31st that begins in April has already slipped to the 30th.
 - `last-saturday` and `last-sunday` move off the weekend like any other date.
-- Every column and cell of the schedule file is required. Other columns, and spaces around a cell, are ignored. One bad row refuses the whole file.
+- Every column and cell of the schedule file is required. Other columns are ignored, but no heading may appear twice. One bad row refuses the whole file, and an empty row is skipped.
+- Spaces and tabs around a cell are ignored, except outside a quoted cell's quotes, where they're refused.
+- `frozen` is yes or no, and also takes y/n, true/false, t/f, on/off and 1/0, in any case.
 - Ids are case-sensitive, and are printed unchanged, with no guard against a spreadsheet reading one as a formula.
 - An id that begins or ends with any other blank character, such as a no-break space, a zero-width space or a line break, is refused.
 - Dates run from the year 1 to the year 9999. A `--from` before the year 1 is refused, and so is one that `--years` takes past 9999.

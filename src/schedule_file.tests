@@ -63,3 +63,19 @@ test "a cell that doesn't fit is refused, with its column and line" {
 test "a misspelled heading is refused" {
   expect refusal("id,first_month,every_months,day,frozn\n").contains("frozen")
 }
+
+// If those spaces were ignored, these two ditto marks would make bo's row part of ann's note.
+test "a quote after a space is refused" {
+  expect parse("""
+    id, first_month, every_months, day, frozen, note
+    ann, 2025-01, 1, 31, no, "
+    bo, 2025-01, 1, 31, no, "
+    """) fails csv.ParseError { line: 2, kind: :bare_quote }
+}
+
+test "a heading can't be used twice, even for a column that's ignored" {
+  expect parse("{header.trim()},{each("frozen", "note,note")}\n") fails csv.ParseError {
+    line: 1,
+    kind: :duplicate_column,
+  }
+}
