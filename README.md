@@ -14,7 +14,7 @@ Put the schedules in a CSV file, such as schedules.csv:
 
 `day` is 1 to 31, `last-weekday` (the last day from Monday to Friday), or `last-monday` to `last-sunday`. A month that's too short uses its last day. A date on a weekend moves to Monday, or back to Friday if Monday is in the next month. A `frozen` schedule keeps its old dates.
 
-**One occurrence,** counting from 1:
+**One occurrence,** counting from 1. This is its new date unless the schedule is frozen, even if it comes before the switch. For what the customer gets then, use `dates`.
 
     $ tmp/main date schedules.csv ann 6
     2027-03-31
@@ -35,7 +35,7 @@ Put the schedules in a CSV file, such as schedules.csv:
     bo,switch,24,23,7,4,2026-10-26,2027-01-29
     cy,frozen,64,50,3,,,
 
-**The dates that customers get** under that plan. Nothing is saved, so once you've chosen a `--from`, keep using it.
+**The dates that customers get** under that plan. Nothing is saved, so once you've chosen a `--from`, keep using it. A different one can skip or double an occurrence.
 
     $ tmp/main dates schedules.csv --from 2027-01-06 | head -7
     id,number,date,source
@@ -46,13 +46,15 @@ Put the schedules in a CSV file, such as schedules.csv:
     ann,5,2027-02-26,schedule
     ann,6,2027-03-31,schedule
 
-It exits with 2 for a mistake in the command line or the file, before it prints any report. It exits with 3 if the old module fails or output is lost, and the report is then incomplete. If the reader of its output goes away, as with `| head`, it ends quietly with 141.
+It exits with 2 for a mistake in the command line or the file, before it prints any report. It exits with 3 if the old module fails or a result can't be written, and the output is then incomplete. If the reader of its output goes away, as with `| head`, it ends quietly with 141.
 
 ## How sure it is
 **Proved,** for every schedule and any answer from the old module that passes the check below:
 - A new date is the schedule's due day in that occurrence's own month, moved off a weekend as described above. No earlier occurrence affects it.
 - The old dates behind every report are the old module's own answer, unchanged, for that schedule's first due day and interval.
 - What `date` prints is for the id and the number that were asked for. It's that occurrence's old date if the schedule is frozen, and its new date otherwise.
+- The schedules are just the rows that the CSV library read from the file's text. None is dropped, and only a repeated id refuses them after that.
+- Each report is started with all of those schedules, and with the `--from` and `--years` that were read. Each switch is proposed for that same period.
 - A report that finishes has compared each schedule once, in order, from its first occurrence to the end of the period's last month. It always reaches the first occurrence after `--from`'s month, if there's one by 9999.
 - In the list that `dates` prints from, each number from 1 on appears exactly once, and the dates rise. Those before the switch are the old ones, and the rest are the new ones.
 - In that list, an occurrence whose old date is before `--from` keeps it, and no other is moved to before `--from`. A frozen schedule has only its old dates.
@@ -61,13 +63,13 @@ It exits with 2 for a mistake in the command line or the file, before it prints 
 - A row of `compare` has that occurrence's two dates and the days between them. A row of `plan` has the same switch, and the same dates on either side of it, as the list for `dates`, and its figures sum up the rows of `compare`.
 - No index in the program's own Stet code is out of range, and no arithmetic there overflows.
 
-**Where the proofs stop:** they begin with the schedules and the options once those have been read. For the three reports they end with the rows, before those are written as CSV. They don't see into the Python.
+**Where the proofs stop:** they begin with the rows and the options as the libraries read them. For the three reports they end with the rows, before those are written as CSV. They don't see into the Python.
 
-**Checked on every call:** the old module gives as many dates as it was asked for, in rising order, and no two schedules share an id.
+**Checked on every call:** the old module gives as many dates as it was asked for, in rising order, no two schedules share an id, and no id begins or ends with a blank character.
 
 **Only tested:**
 - The Python: that it drifts as it always has, keeps each date in its own month, gives the same dates when it's asked for more, and moves a weekend as the new dates do. So it's only tested that an *old* date is never on a weekend.
-- Reading the command line and the file, including which day a name such as `last-friday` stands for, and passing on what was read.
-- Writing each row as CSV, and the exit codes.
+- Reading the command line and the file, including which day a name such as `last-friday` stands for, and passing on what was read to `date`.
+- That each command prints its own report's rows, all of them, as CSV, and the exit codes.
 
 The tests compare the real Python, and the rows that the three reports print, with a slow, plain model in [src/model.tests](src/model.tests).
