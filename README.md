@@ -53,8 +53,8 @@ It exits with 2 for a mistake in the command line or the file, before it prints 
 - A new date is the schedule's due day in that occurrence's own month, moved off a weekend as described above. No earlier occurrence affects it.
 - The old dates behind every report are the old module's own answer, unchanged, for that schedule's first due day and interval.
 - What `date` prints is for the id and the number that were asked for. It's that occurrence's old date if the schedule is frozen, and its new date otherwise.
-- The schedules are just the rows that the CSV library read from the file's text. None is dropped, and only a repeated id refuses them after that.
-- Each report is started with all of those schedules, and with the `--from` and `--years` that were read. Each switch is proposed for that same period.
+- The schedules are just the rows that the CSV library read. None is dropped, and only a repeated id refuses them after that.
+- Each report is started with all of those schedules, and with the command's `--from` and `--years`. Each switch is proposed for that same period.
 - A report that finishes has compared each schedule once, in order, from its first occurrence to the end of the period's last month. It always reaches the first occurrence after `--from`'s month, if there's one by 9999.
 - In the list that `dates` prints from, each number from 1 on appears exactly once, and the dates rise. Those before the switch are the old ones, and the rest are the new ones.
 - In that list, an occurrence whose old date is before `--from` keeps it, and no other is moved to before `--from`. A frozen schedule has only its old dates.
@@ -63,13 +63,13 @@ It exits with 2 for a mistake in the command line or the file, before it prints 
 - A row of `compare` has that occurrence's two dates and the days between them. A row of `plan` has the same switch, and the same dates on either side of it, as the list for `dates`, and its figures sum up the rows of `compare`.
 - No index in the program's own Stet code is out of range, and no arithmetic there overflows.
 
-**Where the proofs stop:** they begin with the rows and the options as the libraries read them. For the three reports they end with the rows, before those are written as CSV. They don't see into the Python.
+**Where the proofs stop:** they begin with the file's text and the command, once those have been read and passed on. The CSV library's reading of that text isn't part of them. For the three reports they end with the rows, before those are written as CSV. They don't see into the Python.
 
 **Checked on every call:** the old module gives as many dates as it was asked for, in rising order, no two schedules share an id, and no id begins or ends with a blank character.
 
 **Only tested:**
 - The Python: that it drifts as it always has, keeps each date in its own month, gives the same dates when it's asked for more, and moves a weekend as the new dates do. So it's only tested that an *old* date is never on a weekend.
-- Reading the command line and the file, including which day a name such as `last-friday` stands for, and passing on what was read to `date`.
+- Reading the command line and the file, including which day a name such as `last-friday` stands for, and passing on what was read.
 - That each command prints its own report's rows, all of them, as CSV, and the exit codes.
 
 The tests compare the real Python, and the rows that the three reports print, with a slow, plain model in [src/model.tests](src/model.tests).
