@@ -15,10 +15,19 @@ const customers = """
   cy,2026-10,1,31,yes
   """
 
-// Runs a test's commands on a machine that has these rows in the file `in`.
-fn with_rows(rows: Str, scene: fn()) {
-  scenarios.run(main, autostart: false, files: [("in", header + rows)], scene)
+const every_command: List<Text> = [
+  "date in ann 1",
+  "compare in --from 2027-01-06",
+  "plan in --from 2027-01-06",
+  "dates in --from 2027-01-06",
+]
+
+// Runs a test's commands on a machine that has this text in the file `in`.
+fn with_file(text: Str, scene: fn()) {
+  scenarios.run(main, autostart: false, files: [("in", text)], scene)
 }
+
+fn with_rows(rows: Str, scene: fn()) { with_file(header + rows, scene) }
 
 fn printed(lines: Str) -> CommandResult { CommandResult { stdout: "{lines}\n" } }
 
@@ -66,6 +75,21 @@ test "a row that's pasted again with a no-break space after its id is refused" w
   with_rows("ann,2026-10,12,31,no\nann\u{a0},2026-10,12,31,no", () => {
     expect run_command("dates in --from 2027-01-06 --years 1")
       == refused("in: id: can't begin or end with a blank character, on line 3")
+  })
+}
+
+test "two ditto marks don't hide a customer" with scenarios {
+  text = """
+    id,first_month,every_months,day,frozen,note
+    ann,2026-10,1,31,no,by post
+    bo,2026-04,3,last-friday,no,"
+    cy,2026-10,1,31,yes,"
+    """
+  with_file("{text}\n", () => {
+    for command in every_command {
+      expect run_command(command)
+        == refused("in: a cell has a line break, on line 3 (perhaps a quote isn't closed)")
+    }
   })
 }
 
