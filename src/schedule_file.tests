@@ -79,3 +79,86 @@ test "a heading can't be used twice, even for a column that's ignored" {
     kind: :duplicate_column,
   }
 }
+
+// Every text of up to two characters that matter to CSV, apart from the LF that ends a line.
+fn short_notes() -> List<Text> {
+  pieces: List<Text> = ["\"", ",", "\r", " ", "x"]
+  var notes: List<Text> = [""]
+  for first in pieces {
+    notes.push(first)
+    for second in pieces { notes.push(first + second) }
+  }
+
+  notes
+}
+
+test "whatever the notes hold, every customer's line is read, or the file is refused" {
+  (is_note_first, ending) = (each(false, true), each("\n", "\r\n"))
+  lines = [header.trim(), "ann,2025-01,1,31,no", "bo,2025-01,1,31,no"]
+  notes = short_notes()
+  for heading in notes {
+    for first in notes {
+      for second in notes {
+        var text = ""
+        for at, note in [heading, first, second] {
+          text.add(if is_note_first { "{note},{lines[at]}" } else { "{lines[at]},{note}" })
+          text.add(ending)
+        }
+
+        schedules = parse(text) catch _ {
+          expect [heading, first, second].any(note => note != `""` and not is_plain(note))
+          continue
+        }
+
+        expect schedules.map(schedule => schedule.id).join(" ") == "ann bo"
+      }
+    }
+  }
+}
+
+fn is_plain(note: Str) -> Bool { note.bytes.all(byte => byte is ' ' | 'x') }
+
+fn line_break_on(line: Int) -> Text {
+  "a cell has a line break, on line {line} (perhaps a quote isn't closed)"
+}
+
+test "a line break in any cell is refused, with the line on which that cell begins" {
+  (before, after) = each(
+    ("\"", "\n\""),
+    ("\"\n", "\""),
+    ("\"", "\r\nmore\n\nand more\""),
+    ("\"\"\"", "\"\"\n\""),
+    ("\"", "\r\""),
+    ("\r", " "),
+    ("\"", "\n"),
+  )
+  ending = each("\n", "\r\n")
+  lines: List<Text> = [
+    "{header.trim()},note",
+    "",
+    "ann,2025-01,1,31,no,",
+    ",,,,,",
+    "bo,2025-01,1,31,no,\"x\"",
+  ]
+  for at in [0, 2, 3, 4] {
+    for column in 0..6 {
+      var cells: List<Text> = lines[at].split(',').map(cell => "{cell}"), changed = copy lines
+      cells[column] = "{before}{cells[column].replace("\"", "")}{after}"
+      changed[at] = cells.join(",")
+      expect refusal(changed.join(ending)) == line_break_on(at + 1)
+    }
+  }
+}
+
+test "quoted cells on one line, empty rows, a byte-order mark and CRLF are read" {
+  lines: List<Text> = [
+    "\u{feff}\"note\",{header.trim()}",
+    "",
+    `"by post, ""urgent""","ann",2025-01,1,31,"no"`,
+    ",,,,,",
+    `"""",bo,2025-01,1,31,"no"`,
+  ]
+  ending = each("\n", "\r\n")
+  schedules = parse(lines.join(ending) + each("", ending))
+  expect schedules.map(schedule => schedule.id).join(" ") == "ann bo"
+}
