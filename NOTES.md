@@ -4,7 +4,6 @@
 - **Should the plan be saved?** It isn't, so rules 3 to 5 hold only while `--from` and the schedule stay the same. With README.md's file, ann's occurrence 6 is on 2027-03-31 under `--from 2027-01-06`. Run again with `--from 2027-03-30`, it's on 2027-03-29, which has passed, so it's skipped. Freezing a schedule that has switched puts it back on its old dates in the same way. The alternative is a `switch_at` column in the file, filled in from `plan`.
 - **Should `date` follow the changeover?** It gives the new date unless the schedule is frozen, even for an occurrence before the switch, whether past or still to come. It says 2027-03-31 for ann's occurrence 6, where `dates --from 2027-03-01` says 2027-03-29. The alternative is to give `date` a `--from`.
 - **May a schedule go on drifting after `--from`?** The switch waits for the occurrence that moves least, which can take a year. The alternative is to switch at the first safe one.
-- **May a cell have a line break in it?** It may, as CSV allows. But then two stray quotes, such as ditto marks in a column of notes, make the rows between them part of one cell, and those customers are left out with no error. The alternative is to refuse such a cell, and with it any real note of several lines.
 - **Which ids are the same customer, and who opens the reports?** Ids that differ in case, in how an accent is encoded or in a blank inside them are different customers. They're printed unchanged, so a spreadsheet would run `=1+1` as a formula. The alternatives are to refuse ids that look alike, and to escape formulas, which changes those ids for a program that reads the reports.
 - **Does a weekend make the old module drift too?** SPEC.md says that the 31st slips to the 28th "and stays there". That's only true if the old module steps from the previous date as it was before the weekend move, so it does. The changeover doesn't depend on this, and takes any old dates that are in order.
 - **Which way does a date move off a weekend?** SPEC.md doesn't say. It goes to the Monday after, unless that's in the next month, and then to the Friday before. So no month loses its occurrence to the next.
@@ -16,6 +15,7 @@
 3. Across the changeover, each of my occurrence numbers appears exactly once, and the dates stay in order.
 4. The changeover never gives a second date to an occurrence that I've already had, and never moves one that I'm waiting for into the past.
 5. If my schedule is frozen, I keep my old dates.
+6. Every customer's line in the file is read as a schedule, or the file is refused.
 
 ## Other rules
 - An occurrence on the `--from` day itself hasn't happened yet.
@@ -27,7 +27,8 @@
 - `last-saturday` and `last-sunday` move off the weekend like any other date.
 - Every column and cell of the schedule file is required. Other columns are ignored, but no heading may appear twice. One bad row refuses the whole file, and an empty row is skipped.
 - Spaces and tabs around a cell are ignored, except outside a quoted cell's quotes, where they're refused.
-- An id that begins or ends with any other blank character, such as a no-break space, a zero-width space or a line break, is refused.
+- An id that begins or ends with any other blank character, such as a no-break space or a zero-width space, is refused.
+- A CR with no LF after it counts as a line break in its cell, and so does a line that ends inside a quote that's never closed. The first such cell is reported, ahead of any other mistake in the file.
 - `frozen` is yes or no, and also takes y/n, true/false, t/f, on/off and 1/0, in any case.
 - Dates run from the year 1 to the year 9999. A `--from` before the year 1 is refused, and so is one that `--years` takes past 9999.
 - If an option is given twice, the last one counts.

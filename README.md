@@ -14,6 +14,8 @@ Put the schedules in a CSV file, such as schedules.csv:
 
 `day` is 1 to 31, `last-weekday` (the last day from Monday to Friday), or `last-monday` to `last-sunday`. A month that's too short uses its last day. A date on a weekend moves to Monday, or back to Friday if Monday is in the next month. A `frozen` schedule keeps its old dates.
 
+Each row has to be on one line. The file is refused if any cell has a line break in it, even a heading or a real note of several lines in a column that's otherwise ignored. Such a cell can't be told from two stray quotes, such as ditto marks, with customers between them.
+
 **One occurrence,** counting from 1. This is its new date unless the schedule is frozen, even if it comes before the switch. For what the customer gets then, use `dates`.
 
     $ tmp/main date schedules.csv ann 6
@@ -70,6 +72,7 @@ It exits with 2 for a mistake in the command line or the file, before it prints 
 **Only tested:**
 - The Python: that it drifts as it always has, keeps each date in its own month, gives the same dates when it's asked for more, and moves a weekend as the new dates do. So it's only tested that an *old* date is never on a weekend.
 - Reading the command line and the file, including which day a name such as `last-friday` stands for, and passing on what was read.
+- That a line break in a cell is found, so that every customer's line is read as a schedule or the file is refused.
 - That each command prints its own report's rows, all of them, as CSV, and the exit codes.
 
 The tests compare the real Python, and the rows that the three reports print, with a slow, plain model in [src/model.tests](src/model.tests).

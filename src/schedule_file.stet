@@ -8,6 +8,33 @@ RepeatedId is Shown {
   fn text(self) -> Text { "more than one schedule has the id {@id}" }
 }
 
+pub data LineBreakInCell { line: Int }
+
+LineBreakInCell is Shown {
+  fn text(self) -> Text {
+    "a cell has a line break, on line {@line} (perhaps a quote isn't closed)"
+  }
+}
+
+fn leaves_quote_open(line: Str) -> Bool {
+  if not line.has('"') { return false }
+  _ = csv.rows(line, ',') catch e { return e.kind is :unclosed_quote }
+  false
+}
+
+// CSV lets a quoted cell run on over several lines, so two stray quotes would swallow the rows
+// between them. Each line is tried alone, which finds where such a cell begins however it ends.
+// Any other mistake is left for the reader of the whole file to report.
+fn refuse_line_breaks(text: Str) {
+  lines = text.lines()
+  for at, line in lines {
+    has_ending = at + 1 < lines.size or text.ends_with("\n")
+    if line.has('\r') or has_ending and leaves_quote_open(line) {
+      fail LineBreakInCell { line: at + 1 }
+    }
+  }
+}
+
 spec fn has_distinct_ids(schedules: [Schedule]) -> Bool {
   every i in 0..schedules.size {
     every j in 0..i { schedules[j].id != schedules[i].id }
@@ -20,17 +47,22 @@ pub fn parse(text: Str) -> List<Schedule> {
   claim if succeeds { has_distinct_ids(result) }
 
   // A row that was dropped would skip all of them.
-  claim before csv.decode<Schedule>(given, _, _) { given == text }
+  claim before csv.decode<Schedule>(given, _, _) {
+    given == text and refuse_line_breaks(text) returned _
+  }
+
   claim if succeeds {
     any csv.decode<Schedule> returned rows { rows == result }
   }
 
   // Once the rows have been read, only a repeated id refuses them.
   claim if fails {
-    csv.decode<Schedule> failed _
+    refuse_line_breaks failed _
+      or csv.decode<Schedule> failed _
       or any csv.decode<Schedule> returned rows { not has_distinct_ids(rows) }
   }
 
+  refuse_line_breaks(text)
   schedules = csv.decode<Schedule>(text, ',', csv.RecordOptions { trim_cells: true })
   var ids = Set<Text>()
   for at, schedule in schedules {

@@ -36,14 +36,22 @@ test "no blank character at either end of an id makes a second customer" {
   expect message
     == if blank is ' ' | '\t' {
       "more than one schedule has the id ann"
+    } else if blank is '\n' | '\r' {
+      line_break_on(3)
     } else {
       "id: can't begin or end with a blank character, on line 3"
     }
 }
 
-test "an id may have a blank character inside it, and any letters at its ends" {
-  id = "É{each(blank_characters())}李"
-  expect parse("{header}\"{id}\",2025-01,1,31,no\n").map(schedule => schedule.id) == [id]
+test "an id may have any blank but a line break inside it, and any letters at its ends" {
+  blank = each(blank_characters())
+  id = "É{blank}李"
+  text = "{header}\"{id}\",2025-01,1,31,no\n"
+  if blank is '\n' | '\r' {
+    expect refusal(text) == line_break_on(2)
+  } else {
+    expect parse(text).map(schedule => schedule.id) == [id]
+  }
 }
 
 test "a cell that doesn't fit is refused, with its column and line" {
@@ -148,6 +156,13 @@ test "a line break in any cell is refused, with the line on which that cell begi
       expect refusal(changed.join(ending)) == line_break_on(at + 1)
     }
   }
+}
+
+test "a line break is refused at the very end of the file, and before another mistake" {
+  start = "{header.trim()},note\nann,2025-01,1,31,no,"
+  ending = each("\r", "\r\r\n", "\"x\"\r", "\"\n", "\"\nbo,2025-01,1,31,no,\"x\"\n")
+  expect refusal(start + ending) == line_break_on(2)
+  expect refusal(start + "\"") == "a quote isn't closed, on line 2"
 }
 
 test "quoted cells on one line, empty rows, a byte-order mark and CRLF are read" {
