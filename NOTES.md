@@ -25,11 +25,12 @@
 - `compare` and `plan` show a frozen schedule's differences too, to say what unfreezing would change.
 - The old module starts from the schedule's first due day, so a 31st that begins in April has already slipped to the 30th.
 - `last-saturday` and `last-sunday` move off the weekend like any other date.
-- Every column and cell of the schedule file is required. Other columns are ignored, but no heading may appear twice. One bad row refuses the whole file, and an empty row is skipped.
+- Every column and cell of the schedule file is required, apart from `switch_at`. Other columns are ignored, but no heading may appear twice. One bad row refuses the whole file, and an empty row is skipped.
 - Spaces and tabs around a cell are ignored, except outside a quoted cell's quotes, where they're refused.
 - An id that begins or ends with any other blank character, such as a no-break space or a zero-width space, is refused.
 - A CR with no LF after it counts as a line break in its cell, and so does a line that ends inside a quote that's never closed. The first such cell is reported, ahead of any other mistake in the file.
 - `frozen` is yes or no, and also takes y/n, true/false, t/f, on/off and 1/0, in any case.
+- `every_months` and `switch_at` may be written as a spreadsheet writes a whole number, such as 4.0.
 - Dates run from the year 1 to the year 9999. A `--from` before the year 1 is refused, and so is one that `--years` takes past 9999.
 - If an option is given twice, the last one counts.
 - Two exit codes are the runtime's: 2 if the folder main.foreign is missing, and 101 if the text of `--help` can't be written.

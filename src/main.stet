@@ -10,7 +10,7 @@ import system
 import ./changeover { Changeover }
 import ./comparison { Comparison, Period }
 import ./reports
-import ./schedule { Schedule }
+import ./schedule { Number, Schedule }
 import ./schedule_file
 
 // Calculates repeating dates without drift.
@@ -19,8 +19,6 @@ type Command =
   | compare(file: cli.File, Period)  // list the old and the new date of each occurrence
   | plan(file: cli.File, Period)  // propose where each schedule switches over
   | dates(file: cli.File, Period)  // list the dates that customers get under that plan
-
-type Number = Int where it >= 1
 
 Command is cli.Cli
 

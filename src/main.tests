@@ -9,6 +9,7 @@ import ./legacy { Interval, Legacy }
 import ./model
 
 const header = "id,first_month,every_months,day,frozen\n"
+const switch_header = "id,first_month,every_months,day,frozen,switch_at\n"
 const customers = """
   ann,2026-10,1,31,no
   bo,2026-04,3,last-friday,no
@@ -89,6 +90,19 @@ test "two ditto marks don't hide a customer" with scenarios {
     for command in every_command {
       expect run_command(command)
         == refused("in: a cell has a line break, on line 3 (perhaps a quote isn't closed)")
+    }
+  })
+}
+
+test "every command refuses a file with a switch_at that can't be kept" with scenarios {
+  (row, message) = each(
+    ("cy,2026-10,1,31,yes,4", "a frozen schedule can't have a switch_at"),
+    ("bo,2026-10,1,31,no,0", "switch_at: must be at least 1"),
+    ("zed,9999-11,1,15,no,3", "switch_at is an occurrence after the year 9999"),
+  )
+  with_file("{switch_header}ann,2026-10,1,31,no,4\n{row}\n", () => {
+    for command in every_command {
+      expect run_command(command) == refused("in: {message}, on line 3")
     }
   })
 }

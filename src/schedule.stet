@@ -15,13 +15,21 @@ fn without_blank_ends(text: Str) -> Str { unicode.trim_where(text, c => "{c}".is
 // The old module's calendar has no year 0.
 pub type FirstMonth = YearMonth where it.year >= 1, "can't be before 0001-01"
 
+// Occurrences are numbered from 1.
+pub type Number = Int where it >= 1
+
 pub data Schedule {
   id: Id,
   first_month: FirstMonth,
   every_months: Interval,
   day: DueDay,
   is_frozen: Bool,
+  switch_at: Number? = none,  // The first occurrence that has its new date, if that's been agreed.
 }
+  where not is_frozen or switch_at is none, "a frozen schedule can't have a switch_at",
+    switch_at is not some(number)
+      or number - 1 <= first_month.months_until(last_month) / every_months,
+    "switch_at is an occurrence after the year 9999"
 
 pub Schedule is csv.Csv { is_frozen as "frozen" }
 

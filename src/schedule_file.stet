@@ -41,7 +41,7 @@ spec fn has_distinct_ids(schedules: [Schedule]) -> Bool {
   }
 }
 
-// Every column is required, so that a misspelled heading or an empty cell can't unfreeze anyone.
+// Only switch_at is optional, so that a misspelled heading or an empty cell can't unfreeze anyone.
 pub fn parse(text: Str) -> List<Schedule> {
   // A row that was pasted twice would double all of that customer's occurrences.
   claim if succeeds { has_distinct_ids(result) }
@@ -63,7 +63,8 @@ pub fn parse(text: Str) -> List<Schedule> {
   }
 
   refuse_line_breaks(text)
-  schedules = csv.decode<Schedule>(text, ',', csv.RecordOptions { trim_cells: true })
+  options = csv.RecordOptions { allow_missing: ["switch_at"], trim_cells: true }
+  schedules = csv.decode<Schedule>(text, ',', options)
   var ids = Set<Text>()
   for at, schedule in schedules {
     invariant every id: Text {

@@ -1,6 +1,7 @@
 import ./helpers { schedule_of }
 
 const header = "id,first_month,every_months,day,frozen\n"
+const switch_header = "id,first_month,every_months,day,frozen,switch_at\n"
 
 fn refusal(text: Str) -> Text {
   _ = parse(text) catch e { return "{e}" }
@@ -66,6 +67,34 @@ test "a cell that doesn't fit is refused, with its column and line" {
   )
   message = refusal(header + row)
   expect message.contains(column) and message.contains("line 2")
+}
+
+test "switch_at is read, and an empty cell is no switch, even for a frozen schedule" {
+  ann = schedule_of("2025-01", 1, "31")
+  expect parse("{switch_header}ann,2025-01,1,31,no,{each("4", " 4 ", "\"4\"", "4.0")}")
+    == [Schedule { ..ann, switch_at: 4 }]
+  expect parse("{switch_header}ann,2025-01,1,31,yes,{each("", " ", "\"\"")}")
+    == [Schedule { ..ann, is_frozen: true }]
+}
+
+test "switch_at has to be a whole number of at least 1" {
+  cell = each("0", "-1", "4.5", "four", "none", "NULL", "-", "2027-01-29", "9223372036854775808")
+  message = refusal("{switch_header}ann,2025-01,1,31,no,{cell}")
+  expect message.contains("switch_at") and message.contains("line 2")
+}
+
+test "switch_at can be the calendar's last occurrence, and no later" {
+  (cells, last) = each(
+    ("9999-11,1", 2),
+    ("0001-01,1", 119_988),
+    ("9998-12,12", 2),
+    ("9999-01,12", 1),
+    ("2025-01,9223372036854775807", 1),
+  )
+  start = "{switch_header}ann,{cells},31,no,"
+  expect parse("{start}{last}")[0].switch_at == last
+  expect refusal("{start}{each(last + 1, Int.max_value())}")
+    == "switch_at is an occurrence after the year 9999, on line 2"
 }
 
 test "a misspelled heading is refused" {
