@@ -179,6 +179,65 @@ test "dates lists each occurrence once, and a frozen schedule keeps its old date
   })
 }
 
+test "a later --from skips no occurrence once the switch is recorded" with scenarios {
+  with_file("{switch_header}ann,2026-10,1,31,no,4\n", () => {
+    expect run_command("dates in --from 2027-03-30 --years 1") == printed("""
+      id,number,date,source
+      ann,1,2026-10-30,old_module
+      ann,2,2026-11-30,old_module
+      ann,3,2026-12-30,old_module
+      ann,4,2027-01-29,schedule
+      ann,5,2027-02-26,schedule
+      ann,6,2027-03-31,schedule
+      ann,7,2027-04-30,schedule
+      ann,8,2027-05-31,schedule
+      ann,9,2027-06-30,schedule
+      ann,10,2027-07-30,schedule
+      ann,11,2027-08-31,schedule
+      ann,12,2027-09-30,schedule
+      ann,13,2027-10-29,schedule
+      ann,14,2027-11-30,schedule
+      ann,15,2027-12-31,schedule
+      ann,16,2028-01-31,schedule
+      ann,17,2028-02-29,schedule
+      ann,18,2028-03-31,schedule
+      """)
+  })
+}
+
+test "date gives the old date before a recorded switch, and the new one from it on" with scenarios {
+  (text, number, date) = each(
+    ("{switch_header}ann,2026-10,1,31,no,4\n", 3, "2026-12-30"),
+    (
+      "id,switch_at,first_month,every_months,day,frozen,note\r\n\r\n"
+        + "ann,6,2026-10,1,31,no,\"by post, \"\"urgent\"\"\"\r\n",
+      6,
+      "2027-03-31",
+    ),
+  )
+  with_file(text, () => { expect run_command("date in ann {number}") == printed(date) })
+}
+
+test "plan shows a recorded switch, even one that's past the report's end" with scenarios {
+  rows = """
+    ann,2026-10,1,31,no,4
+    bo,2026-04,3,last-friday,no,
+    cy,2026-10,1,31,yes,
+    di,2026-10,1,31,no,1
+    ed,2026-10,1,31,no,32
+    """
+  with_file(switch_header + rows, () => {
+    expect run_command("plan in --from 2027-03-30 --years 1") == printed("""
+      id,action,compared,differing,max_shift_days,switch_at,last_old_date,first_new_date
+      ann,recorded,18,14,3,4,2026-12-30,2027-01-29
+      bo,switch,8,7,7,5,2027-01-25,2027-04-30
+      cy,frozen,18,14,3,,,
+      di,recorded,18,14,3,1,,2026-10-30
+      ed,recorded,18,14,3,32,2029-04-30,2029-05-31
+      """)
+  })
+}
+
 test "a reader that goes away ends the command with 141" with scenarios {
   with_rows(customers, () => {
     process = start_command("dates in --from 2027-01-06")
