@@ -172,6 +172,17 @@ pub fn Changeover.occurrences(self) -> List<Occurrence> {
     }
   }
 
+  // The harm: an agreed date changes with the day on which the list is made, or with its length.
+  claim if @comparison.schedule.switch_at is not none {
+    every i in 0..result.size {
+      if @comparison.schedule.keeps_old_date(i + 1) {
+        result[i].date == @comparison.old_dates[i]
+      } else {
+        @comparison.schedule.new_date(i + 1) == result[i].date
+      }
+    }
+  }
+
   // The harms: what has happened comes again, what hasn't is lost in the past, or a frozen schedule
   // changes.
   claim every i in 0..result.size {

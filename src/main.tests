@@ -307,13 +307,13 @@ fn expect_model_reports(schedules: [Schedule], from: Date, years: Int) {
   var rows = "", expected = model.Reports {}
   for schedule in schedules {
     frozen = if schedule.is_frozen { "yes" } else { "no" }
-    rows.add(
-      "{schedule.id},{schedule.first_month},{schedule.every_months},{schedule.day},{frozen}\n"
-    )
+    switch_at = if schedule.switch_at is some(number) { "{number}" } else { "" }
+    rows.add("{schedule.id},{schedule.first_month},{schedule.every_months},{schedule.day},")
+    rows.add("{frozen},{switch_at}\n")
     expected.add(schedule, from, years)
   }
 
-  with_rows(rows, () => {
+  with_file(switch_header + rows, () => {
     for (command, lines) in [
       ("compare", expected.compare),
       ("plan", expected.plan),
@@ -331,7 +331,20 @@ type Months = Int where 1 <= it <= 60
 type FewYears = Int where 1 <= it <= 3
 type DayOffset = Int where 0 <= it <= 2000
 
-data Customer { start: Months, every_months: Months, due_day: DueDay, is_frozen: Bool }
+data Customer { start: Months, every_months: Months, due_day: DueDay, standing: Standing }
+
+type Standing = undecided | frozen | recorded(Months)
+
+fn Customer.schedule(self, id: Str) -> Schedule {
+  Schedule {
+    id,
+    first_month: YearMonth { year: 2024 + @start / 12, month: @start % 12 + 1 },
+    every_months: @every_months,
+    day: @due_day,
+    is_frozen: @standing is :frozen,
+    switch_at: if @standing is :recorded(number) { number } else { none },
+  }
+}
 
 test "the reports match a plain model" (
   customers_in_file: [Customer; 4],
@@ -339,11 +352,7 @@ test "the reports match a plain model" (
   years: FewYears,
 ) with scenarios {
   var schedules = List<Schedule>()
-  for index, customer in customers_in_file {
-    first_month = YearMonth { year: 2024 + customer.start / 12, month: customer.start % 12 + 1 }
-    schedule = schedule_of("{first_month}", customer.every_months, "{customer.due_day}")
-    schedules.push(Schedule { ..schedule, id: "c{9 - index}", is_frozen: customer.is_frozen })
-  }
+  for index, customer in customers_in_file { schedules.push(customer.schedule("c{9 - index}")) }
 
   expect_model_reports(
     schedules,
@@ -374,4 +383,30 @@ test "the reports match the model around a month's end, and at the calendar's en
   }
 
   expect_model_reports(schedules, day(from), 1)
+}
+
+// The shortest of these reports has 1 occurrence, and the longest has 42.
+test "the reports match the model wherever the recorded switch is" with scenarios {
+  ann = schedule_of("2026-10", 1, "31")
+  schedules = List.filled_by(45, i => Schedule { ..ann, id: "c{i}", switch_at: i + 1 })
+  expect_model_reports(schedules, day(each("2020-01-01", "2027-01-06", "2027-03-30")), each(1, 3))
+}
+
+test "under a recorded switch, date and dates agree, whatever the period" (
+  customer: Customer,
+  switch_at: Months,
+  offset: DayOffset,
+  years: FewYears,
+) with scenarios {
+  schedule = customer.schedule("ann")
+  row = "ann,{schedule.first_month},{schedule.every_months},{schedule.day},no,{switch_at}"
+  from = Date.from_day_number(day("2025-01-01").day_number() + offset)
+  with_file(switch_header + row, () => {
+    listed = run_command("dates in --from {from} --years {years}")
+    expect listed.exit_code == 0
+    for line in listed.stdout.lines()[1..] {
+      cells = line.split(',').list()
+      expect run_command("date in ann {cells[1]}") == printed(cells[2])
+    }
+  })
 }

@@ -63,7 +63,7 @@ fn pairs_until(schedule: Schedule, from: Date, years: Int) -> List<Pair> {
   }
 }
 
-fn switch_of(schedule: Schedule, from: Date) -> Pair? {
+fn proposed_switch(schedule: Schedule, from: Date) -> Int? {
   if schedule.is_frozen { return none }
   pairs = pairs_until(schedule, from, 1)
   safe = pairs.filter(pair => {
@@ -71,16 +71,23 @@ fn switch_of(schedule: Schedule, from: Date) -> Pair? {
     pair.old_date >= from and pair.new_date >= from and is_in_order
   })
 
-  try safe.min_by(pair => (pair.shift().abs(), pair.number))
+  safe.min_by(pair => (pair.shift().abs(), pair.number))?.number
 }
+
+fn cell_of(date: Date?) -> Text { "{date else panic("a switch is within the calendar")}" }
 
 pub fn Reports.add(edit self, schedule: Schedule, from: Date, years: Int) {
   pairs = pairs_until(schedule, from, years)
-  switch = switch_of(schedule, from)
+  switch: Int? = if schedule.switch_at is some(recorded) {
+    recorded
+  } else {
+    proposed_switch(schedule, from)
+  }
+
   for pair in pairs {
     start = "{schedule.id},{pair.number}"
     @compare.add("{start},{pair.old_date},{pair.new_date},{pair.shift()}\n")
-    if switch is some(first) and pair.number >= first.number {
+    if switch is some(first) and pair.number >= first {
       @dates.add("{start},{pair.new_date},schedule\n")
     } else {
       @dates.add("{start},{pair.old_date},old_module\n")
@@ -91,8 +98,10 @@ pub fn Reports.add(edit self, schedule: Schedule, from: Date, years: Int) {
   max_shift = pairs.map(pair => pair.shift().abs()).max() else panic("there's a first occurrence")
   figures = "{pairs.size},{differing},{max_shift}"
   if switch is some(first) {
-    last_old = if first.number == 1 { "" } else { "{pairs[first.number - 2].old_date}" }
-    @plan.add("{schedule.id},switch,{figures},{first.number},{last_old},{first.new_date}\n")
+    action = if schedule.switch_at is none { "switch" } else { "recorded" }
+    last_old = if first == 1 { "" } else { cell_of(old_date(schedule, first - 1)) }
+    first_new = cell_of(new_date(schedule, first))
+    @plan.add("{schedule.id},{action},{figures},{first},{last_old},{first_new}\n")
   } else {
     action = if schedule.is_frozen { "frozen" } else { "no_safe_switch" }
     @plan.add("{schedule.id},{action},{figures},,,\n")

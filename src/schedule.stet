@@ -107,13 +107,18 @@ pub fn Schedule.old_dates(self, count: Size) -> List<Date> {
   legacy.dates(@day.in_month(@first_month), @every_months, count)
 }
 
+// Whether the file says that this occurrence stays on its old date.
+pub spec fn Schedule.keeps_old_date(self, number: Int) -> Bool {
+  @is_frozen or @switch_at is some(first) and number < first
+}
+
 // Returns the date that a customer gets once any changeover is behind them. For a frozen schedule,
 // that's still the old module's.
 pub fn Schedule.date(self, number: Int) -> Date? {
-  claim if not @is_frozen { succeeds and result == @new_date(number) }
+  claim if not @keeps_old_date(number) { succeeds and result == @new_date(number) }
   claim if succeeds { (result is none) == (@new_date(number) is none) }
   claim if fails { legacy.dates failed _ }
-  claim if @is_frozen and succeeds and result is some(date) {
+  claim if @keeps_old_date(number) and succeeds and result is some(date) {
     any legacy.dates returned dates {
       @was_given(dates) and dates.size == number and dates[number - 1] == date
     }
