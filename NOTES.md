@@ -1,8 +1,6 @@
 # Notes
 
 ## Open questions
-- **Should the plan be saved?** It isn't, so rules 3 to 5 hold only while `--from` and the schedule stay the same. With README.md's file, ann's occurrence 6 is on 2027-03-31 under `--from 2027-01-06`. Run again with `--from 2027-03-30`, it's on 2027-03-29, which has passed, so it's skipped. Freezing a schedule that has switched puts it back on its old dates in the same way. The alternative is a `switch_at` column in the file, filled in from `plan`.
-- **Should `date` follow the changeover?** It gives the new date unless the schedule is frozen, even for an occurrence before the switch, whether past or still to come. It says 2027-03-31 for ann's occurrence 6, where `dates --from 2027-03-01` says 2027-03-29. The alternative is to give `date` a `--from`.
 - **May a schedule go on drifting after `--from`?** The switch waits for the occurrence that moves least, which can take a year. The alternative is to switch at the first safe one.
 - **Which ids are the same customer, and who opens the reports?** Ids that differ in case, in how an accent is encoded or in a blank inside them are different customers. They're printed unchanged, so a spreadsheet would run `=1+1` as a formula. The alternatives are to refuse ids that look alike, and to escape formulas, which changes those ids for a program that reads the reports.
 - **Does a weekend make the old module drift too?** SPEC.md says that the 31st slips to the 28th "and stays there". That's only true if the old module steps from the previous date as it was before the weekend move, so it does. The changeover doesn't depend on this, and takes any old dates that are in order.
@@ -13,15 +11,18 @@
 1. My date comes from my original schedule. A short month or a weekend never shifts a later one.
 2. I'm never due on a weekend, and I'm moved off it just as I was before.
 3. Across the changeover, each of my occurrence numbers appears exactly once, and the dates stay in order.
-4. The changeover never gives a second date to an occurrence that I've already had, and never moves one that I'm waiting for into the past.
+4. A proposed switch never gives a second date to an occurrence that I've already had, and never moves one that I'm waiting for into the past. A recorded switch is the owner's word, and is taken as given.
 5. If my schedule is frozen, I keep my old dates.
 6. Every customer's line in the file is read as a schedule, or the file is refused.
+7. Once my switch is recorded, each of my occurrences has one date, the same in `date` and in `dates`, whatever `--from` and `--years` are.
+8. Recording the switch that `plan` proposes changes nothing that `dates` prints for that `--from`.
 
 ## Other rules
 - An occurrence on the `--from` day itself hasn't happened yet.
 - A report, and the year that's searched for a switch, run to the end of their last month. Both always reach the first occurrence after `--from`'s month, however far off that is.
 - `--years` never changes the proposed switch.
 - A schedule with no safe switch has the action `no_safe_switch` and keeps its old dates. That isn't an error.
+- If the old module ever gives an occurrence before a recorded switch a date on or after the switch's new one, the command stops with 3, to keep rule 3. Today's module never does.
 - `compare` and `plan` show a frozen schedule's differences too, to say what unfreezing would change.
 - The old module starts from the schedule's first due day, so a 31st that begins in April has already slipped to the 30th.
 - `last-saturday` and `last-sunday` move off the weekend like any other date.

@@ -1,4 +1,5 @@
-// Proposes where a schedule switches from its old dates to its new ones.
+// Settles where a schedule switches from its old dates to its new ones: where its row says, or else
+// at the best place that can be proposed.
 //
 // The switch is at an occurrence number, and not at a date. An occurrence whose old date is the
 // 28th and whose new date is the 31st would be doubled by a cutoff on the 30th, and one that moves
@@ -6,10 +7,12 @@
 import csv
 import time { Date }
 import ./comparison { Comparison, Period, is_reached }
-import ./schedule { last_month }
+import ./legacy { LegacyError }
+import ./schedule { Schedule, last_month }
 
 pub type Decision =
   | switch_at(Size)  // The index of the first occurrence that has its new date.
+  | recorded(Size)   // The same, from the file. It may be past the last one that was compared.
   | frozen
   | no_safe_switch
 
@@ -21,6 +24,14 @@ pub type Changeover {
   claim (@decision is :frozen) == @comparison.schedule.is_frozen
   claim if @decision is :switch_at(index) {
     index < @comparison.size() and is_safe(@comparison, @from, index)
+  }
+
+  claim (@decision is :recorded(_)) == (@comparison.schedule.switch_at is not none)
+  claim if @decision is :recorded(index) {
+    @comparison.schedule.switch_at == index + 1
+      and if 0 < index < @comparison.size() {
+        @comparison.old_dates[index - 1] < @comparison.new_dates[index]
+      }
   }
 
 // Whether this occurrence can be the first to have its new date.
@@ -78,8 +89,9 @@ spec fn is_candidate(comparison: Comparison, from: Date, index: Int) -> Bool {
 
 // Only the period's first year is searched, so that the drift ends soon, and so that reports over
 // different numbers of years agree on the switch.
-pub fn Changeover.propose(take comparison: Comparison, period: Period) -> Changeover {
+fn Changeover.propose(take comparison: Comparison, period: Period) -> Changeover {
   require comparison.size() == period.count(comparison.schedule)
+  require comparison.schedule.switch_at is none
   claim result.comparison == old comparison and result.from == period.from
   claim never panics
 
@@ -111,6 +123,47 @@ pub fn Changeover.propose(take comparison: Comparison, period: Period) -> Change
   Changeover { comparison, from: period.from, decision }
 }
 
+// Takes a recorded switch as it's given, even if it has passed, and otherwise proposes one.
+pub fn Changeover.of(take comparison: Comparison, period: Period) -> Changeover {
+  require comparison.size() == period.count(comparison.schedule)
+  claim if succeeds {
+    result.comparison == old comparison and result.from == period.from
+  }
+
+  claim if (old comparison).schedule.switch_at is none {
+    succeeds and result.decision == Changeover.propose(old comparison, period).decision
+  }
+
+  // A recorded switch is only turned down if it would put the dates out of order.
+  claim if fails {
+    given = old comparison
+    any i in 0..given.size() {
+      given.schedule.keeps_old_date(i + 1) and given.schedule.is_past_switch(given.old_dates[i])
+    }
+  }
+
+  number = comparison.schedule.switch_at else return Changeover.propose(comparison, period)
+  old_count = min(number - 1, comparison.size())
+  if old_count > 0 and comparison.schedule.is_past_switch(comparison.old_dates[old_count - 1]) {
+    fail LegacyError.past_switch
+  }
+
+  Changeover { comparison, from: period.from, decision: :recorded(number - 1) }
+}
+
+// Recording the proposed switch changes nothing in the list, if the old module's dates agree.
+pub proof fn recording_changes_nothing(proposed: Changeover, recorded: Comparison, period: Period) {
+  require proposed.decision is :switch_at(index) and recorded.schedule.switch_at == index + 1
+  require proposed.comparison.schedule == Schedule { ..recorded.schedule, switch_at: none }
+  require recorded.size() == period.count(recorded.schedule)
+  require recorded.old_dates == proposed.comparison.old_dates
+
+  claim Changeover.of(recorded, period) succeeds
+  claim if Changeover.of(recorded, period) returns kept {
+    kept.occurrences() == proposed.occurrences()
+  }
+}
+
 // Reports over different numbers of years agree on the switch, if the old module's dates agree.
 pub proof fn years_never_change_the_switch(
   a: Comparison,
@@ -122,14 +175,21 @@ pub proof fn years_never_change_the_switch(
   require a.size() == short.count(a.schedule) and b.size() == long.count(b.schedule)
   require every i in 0..min(a.size(), b.size()) { a.old_dates[i] == b.old_dates[i] }
 
-  claim Changeover.propose(a, short).decision == Changeover.propose(b, long).decision
+  claim if Changeover.of(a, short) returns first and Changeover.of(b, long) returns second {
+    first.decision == second.decision
+  }
+
+  prove every i in 0..min(a.size(), b.size()) { a.new_dates[i] == b.new_dates[i] }
+  prove every i in 0..min(a.size(), b.size()) {
+    a.distance(i) == b.distance(i) and is_safe(a, short.from, i) == is_safe(b, long.from, i)
+  }
 }
 
 // The harm: a customer is left on drifting dates for good. That can't happen if the old dates stay
 // in their own months, and any occurrence is left after `from`'s month.
 pub proof fn nobody_is_left_behind(comparison: Comparison, period: Period) {
   require comparison.size() == period.count(comparison.schedule)
-  require not comparison.schedule.is_frozen
+  require not comparison.schedule.is_frozen and comparison.schedule.switch_at is none
   require every i, date in comparison.old_dates {
     date.year * 12 + date.month - 1 == comparison.schedule.month_of(i + 1)
   }
@@ -165,7 +225,7 @@ pub fn Changeover.occurrences(self) -> List<Occurrence> {
 
   // From the switch on, the dates come from the original schedule. The rest are the old ones.
   claim every i in 0..result.size {
-    if @decision is :switch_at(first) and i >= first {
+    if @decision is :switch_at(first) | :recorded(first) and i >= first {
       result[i].source == :schedule and @comparison.schedule.new_date(i + 1) == result[i].date
     } else {
       result[i].source == :old_module and result[i].date == @comparison.old_dates[i]
@@ -184,12 +244,14 @@ pub fn Changeover.occurrences(self) -> List<Occurrence> {
   }
 
   // The harms: what has happened comes again, what hasn't is lost in the past, or a frozen schedule
-  // changes.
-  claim every i in 0..result.size {
-    if @comparison.old_dates[i] < @from or @comparison.schedule.is_frozen {
-      result[i].date == @comparison.old_dates[i]
-    } else {
-      result[i].date >= @from
+  // changes. Under a recorded switch, the old dates no longer say what has happened by `from`.
+  claim if @comparison.schedule.switch_at is none {
+    every i in 0..result.size {
+      if @comparison.old_dates[i] < @from or @comparison.schedule.is_frozen {
+        result[i].date == @comparison.old_dates[i]
+      } else {
+        result[i].date >= @from
+      }
     }
   }
 
@@ -200,7 +262,7 @@ fn Changeover.occurrence(self, index: Int) -> Occurrence {
   require 0 <= index < @comparison.size()
 
   (id, number) = (@comparison.schedule.id, index + 1)
-  if @decision is :switch_at(first) and index >= first {
+  if @decision is :switch_at(first) | :recorded(first) and index >= first {
     Occurrence { id, number, date: @comparison.new_dates[index], source: :schedule }
   } else {
     Occurrence { id, number, date: @comparison.old_dates[index], source: :old_module }

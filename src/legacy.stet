@@ -11,7 +11,7 @@ pub port Legacy {
     -> ok(List<Date>) | failed(glue.LibraryError)
 }
 
-pub type LegacyError = failed(Text) | no_answer | wrong_count | out_of_order
+pub type LegacyError = failed(Text) | no_answer | wrong_count | out_of_order | past_switch
 
 LegacyError is Shown {
   fn text(self) -> Text {
@@ -20,6 +20,7 @@ LegacyError is Shown {
       :no_answer => "the old module didn't answer"
       :wrong_count => "the old module gave the wrong number of dates"
       :out_of_order => "the old module gave dates that repeat or go backward"
+      :past_switch => "the old module gave a date that isn't before the new date of switch_at"
     }
   }
 }

@@ -9,6 +9,7 @@ import io
 import system
 import ./changeover { Changeover }
 import ./comparison { Comparison, Period }
+import ./legacy { LegacyError }
 import ./reports
 import ./schedule { Number, Schedule }
 import ./schedule_file
@@ -30,9 +31,7 @@ claim before reports.comparison_rows(comparison) {
   comparison.schedule.was_given(comparison.old_dates)
 }
 
-claim before Changeover.propose(comparison, _) {
-  comparison.schedule.was_given(comparison.old_dates)
-}
+claim before Changeover.of(comparison, _) { comparison.schedule.was_given(comparison.old_dates) }
 
 fn read_schedules(file: cli.File) -> List<Schedule> {
   text = io.read_text(file.path()) catch e { fail Failure.bad_input("{e}") }
@@ -61,7 +60,7 @@ fn print_date(schedules: [Schedule], id: Str, number: Number) {
 fn print_report<Row: csv.Csv + Owned>(
   schedules: [Schedule],
   period: Period,
-  rows_of: fn(Comparison) -> List<Row>,
+  rows_of: fn(Comparison) -> List<Row> fails LegacyError,
 ) {
   // Each schedule has its turn once, in the file's order, and a failure is never passed over.
   claim before Comparison.of(schedule, given) {
@@ -76,11 +75,11 @@ fn print_report<Row: csv.Csv + Owned>(
   writer.write_header<Row>()
   print(writer.take_text())
   for schedule in schedules {
-    comparison = Comparison.of(schedule, period) catch e {
+    rows = rows_of(Comparison.of(schedule, period)) catch e {
       fail Failure.unfinished("{schedule.id}: {e}")
     }
 
-    for row in rows_of(comparison) {
+    for row in rows {
       writer.write_record(row) catch _ { panic("every field of a row fits in a cell") }
     }
 
@@ -101,7 +100,7 @@ fn report_error(exit_code: u8, message: Str) -> u8 {
 
 fn run(command: Command) {
   // A switch that was proposed for another --from could skip or double an occurrence.
-  claim before Changeover.propose(_, period) {
+  claim before Changeover.of(_, period) {
     command is :plan(_, asked) | :dates(_, asked) and asked == period
   }
 
@@ -112,14 +111,16 @@ fn run(command: Command) {
       and any schedule_file.parse returned all { all == schedules }
   }
 
+  claim if succeeds { Changeover.of never failed and reports.plan_row never failed }
+
   match command {
     :date(file, id, number) => print_date(read_schedules(file), id, number)
     :compare(file, period) => print_report(read_schedules(file), period, reports.comparison_rows)
     :plan(file, period) => print_report(read_schedules(file), period, comparison => {
-      [reports.plan_row(Changeover.propose(comparison, period))]
+      [reports.plan_row(Changeover.of(comparison, period))]
     })
     :dates(file, period) => print_report(read_schedules(file), period, comparison => {
-      Changeover.propose(comparison, period).occurrences()
+      Changeover.of(comparison, period).occurrences()
     })
   }
 }

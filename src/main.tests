@@ -2,7 +2,7 @@
 import glue
 import sim
 import time { Date, YearMonth }
-import server/scenarios { CommandResult, run_command, start_command }
+import server/scenarios { CommandResult, run_command, start_command, write_file }
 import ./days { DueDay }
 import ./helpers { day, day_list, schedule_of }
 import ./legacy { Interval, Legacy }
@@ -269,6 +269,29 @@ test "a report stops at the schedule where the old module fails" with scenarios 
   })
 }
 
+test "old dates that overrun a recorded switch are never printed" with scenarios {
+  (command, stdout) =
+    each(("date in ann 2", ""), ("dates in --from 2027-01-06 --years 1", "id,number,date,source\n"))
+  with_file("{switch_header}ann,2027-01,12,8,no,3", () => {
+    Legacy.occurrences.answer_next(:ok(day_list("2027-01-08 2029-01-08")))
+    message = "ann: the old module gave a date that isn't before the new date of switch_at"
+    expect run_command(command)
+      == CommandResult { exit_code: 3, stdout, stderr: "monthly-dates: {message}\n" }
+  })
+}
+
+test "plan stops with 3 if the old module fails for a switch past the report's end" with scenarios {
+  with_file("{switch_header}ann,2027-01,12,6,no,9", () => {
+    Legacy.occurrences.answer_next(:ok(day_list("2027-01-06 2028-01-06")))
+    Legacy.occurrences.answer_next(:malformed)
+    expect run_command("plan in --from 2027-01-06 --years 1") == CommandResult {
+      exit_code: 3,
+      stdout: "id,action,compared,differing,max_shift_days,switch_at,last_old_date,first_new_date\n",
+      stderr: "monthly-dates: ann: the old module didn't answer\n",
+    }
+  })
+}
+
 test "an exception in the old module is shown, and ends with 3" with scenarios {
   with_rows(customers, () => {
     Legacy.occurrences.answer_next(:failed(glue.LibraryError {
@@ -408,5 +431,24 @@ test "under a recorded switch, date and dates agree, whatever the period" (
       cells = line.split(',').list()
       expect run_command("date in ann {cells[1]}") == printed(cells[2])
     }
+  })
+}
+
+test "recording the proposed switch changes nothing that dates or compare prints" (
+  customer: Customer,
+  offset: DayOffset,
+  years: FewYears,
+) with scenarios {
+  schedule = customer.schedule("ann")
+  text = "{switch_header}ann,{schedule.first_month},{schedule.every_months},{schedule.day},no,"
+  from = Date.from_day_number(day("2025-01-01").day_number() + offset)
+  arguments = "in --from {from} --years {years}"
+  with_file(text, () => {
+    (plan, dates) = (run_command("plan {arguments}").stdout, run_command("dates {arguments}"))
+    compared = run_command("compare {arguments}")
+    write_file("in", text + plan.lines()[1].split(',').list()[5])
+    expect run_command("plan {arguments}").stdout == plan.replace(",switch,", ",recorded,")
+    expect run_command("dates {arguments}") == dates
+    expect run_command("compare {arguments}") == compared
   })
 }

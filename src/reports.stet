@@ -3,6 +3,7 @@ import csv
 import time { Date }
 import ./changeover { Changeover, Occurrence }
 import ./comparison { Comparison }
+import ./schedule { Schedule }
 
 pub data ComparisonRow { id: Text, number: Int, old_date: Date, new_date: Date, shift_days: Int }
 
@@ -45,13 +46,14 @@ pub PlanRow is csv.Csv
 // Whether a row of `plan` tells the truth about that schedule's rows of `dates`.
 spec fn PlanRow.describes(self, listed: [Occurrence]) -> Bool {
   @compared == listed.size and listed.all(row => row.id == @id) and match @switch_at {
-    some(number) => 1 <= number <= listed.size
+    some(number) => number >= 1
+      and (number <= listed.size or @action == "recorded")
       and listed.all(row => (row.source == :schedule) == (row.number >= number))
-      and @first_new_date == listed[number - 1].date
+      and (number > listed.size or @first_new_date == listed[number - 1].date)
       and if number == 1 {
         @last_old_date is none
       } else {
-        @last_old_date == listed[number - 2].date
+        number - 1 > listed.size or @last_old_date == listed[number - 2].date
       }
     none => listed.all(row => row.source == :old_module)
       and @first_new_date is none
@@ -59,17 +61,26 @@ spec fn PlanRow.describes(self, listed: [Occurrence]) -> Bool {
   }
 }
 
-pub fn plan_row(changeover: Changeover) -> PlanRow {
+// Makes a row of `plan`, but leaves out a last old date that's past the end of the comparison.
+fn summarize(changeover: Changeover) -> PlanRow {
   claim never panics
   claim if changeover.occurrences() returns listed { result.describes(listed) }
   claim result.action
     == if changeover.comparison.schedule.is_frozen {
       "frozen"
+    } else if changeover.comparison.schedule.switch_at is not none {
+      "recorded"
     } else if result.switch_at is none {
       "no_safe_switch"
     } else {
       "switch"
     }
+
+  // A recorded switch is shown even if the report ends before it.
+  claim if changeover.comparison.schedule.switch_at is some(number) {
+    result.switch_at == number
+      and result.first_new_date == changeover.comparison.schedule.new_date(number)
+  }
 
   // The figures sum up that schedule's rows of `compare`.
   claim if comparison_rows(changeover.comparison) returns rows {
@@ -80,10 +91,19 @@ pub fn plan_row(changeover: Changeover) -> PlanRow {
 
   comparison = changeover.comparison
   distances = List.filled_by(comparison.size(), index => comparison.distance(index))
+  prove if comparison_rows(comparison) returns rows {
+    every i, row in rows { (distances[i] > 0) == (row.old_date != row.new_date) }
+  }
+
+  prove if comparison_rows(comparison) returns rows {
+    distances.count(distance => distance > 0) == rows.count(row => row.old_date != row.new_date)
+  }
+
   row = PlanRow {
     id: comparison.schedule.id,
     action: match changeover.decision {
       :switch_at(_) => "switch"
+      :recorded(_) => "recorded"
       :frozen => "frozen"
       :no_safe_switch => "no_safe_switch"
     },
@@ -92,11 +112,38 @@ pub fn plan_row(changeover: Changeover) -> PlanRow {
     max_shift_days: distances.max() else panic("the first occurrence is always compared"),
   }
 
-  :switch_at(index) = changeover.decision else return row
+  :switch_at(index) | :recorded(index) = changeover.decision else return row
   PlanRow {
     ..row,
     switch_at: index + 1,
-    last_old_date: if index > 0 { comparison.old_dates[index - 1] } else { none },
-    first_new_date: comparison.new_dates[index],
+    last_old_date: if 0 < index <= comparison.size() {
+      comparison.old_dates[index - 1]
+    } else {
+      none
+    },
+    first_new_date: comparison.schedule.new_date(index + 1),
   }
+}
+
+// A recorded switch may be past the report's end, and then the old module is asked for more dates.
+pub fn plan_row(changeover: Changeover) -> PlanRow {
+  claim if fails { Schedule.date failed _ }
+  claim if succeeds and summarize(changeover) returns summary {
+    if summary.switch_at is some(number) and number - 1 > summary.compared {
+      any Schedule.date(schedule, asked) returned last_old_date {
+        schedule == changeover.comparison.schedule
+          and asked == number - 1
+          and result == PlanRow { ..summary, last_old_date }
+      }
+    } else {
+      result == summary
+    }
+  }
+
+  var row = summarize(changeover)
+  if row.switch_at is some(number) and number - 1 > row.compared {
+    row.last_old_date = changeover.comparison.schedule.date(number - 1)
+  }
+
+  row
 }

@@ -3,7 +3,7 @@ import csv
 import time { Date, YearMonth }
 import unicode
 import ./days { DueDay, move_off_weekend }
-import ./legacy { Interval, Legacy }
+import ./legacy { Interval, Legacy, LegacyError }
 
 // An id with something unseen at one end, such as a no-break space, would pass for another one.
 pub type Id = Text
@@ -112,12 +112,23 @@ pub spec fn Schedule.keeps_old_date(self, number: Int) -> Bool {
   @is_frozen or @switch_at is some(first) and number < first
 }
 
-// Returns the date that a customer gets once any changeover is behind them. For a frozen schedule,
-// that's still the old module's.
+// Whether this old date would come on or after the first new one, under a recorded switch. It can't
+// while the old module keeps each date in its own month, but that isn't proved.
+pub fn Schedule.is_past_switch(self, old_date: Date) -> Bool {
+  @switch_at is some(first) and @new_date(first) is some(new_date) and old_date >= new_date
+}
+
+// Returns the date that a customer gets. It's the old module's if the schedule is frozen, or before
+// a recorded switch. With no switch recorded, the changeover is taken to be behind them.
 pub fn Schedule.date(self, number: Int) -> Date? {
   claim if not @keeps_old_date(number) { succeeds and result == @new_date(number) }
   claim if succeeds { (result is none) == (@new_date(number) is none) }
-  claim if fails { legacy.dates failed _ }
+  claim if fails {
+    legacy.dates failed _ or any legacy.dates returned dates {
+      dates.size == number and @is_past_switch(dates[number - 1])
+    }
+  }
+
   claim if @keeps_old_date(number) and succeeds and result is some(date) {
     any legacy.dates returned dates {
       @was_given(dates) and dates.size == number and dates[number - 1] == date
@@ -125,5 +136,10 @@ pub fn Schedule.date(self, number: Int) -> Date? {
   }
 
   new_date = try @new_date(number)
-  if @is_frozen { @old_dates(number)[number - 1] } else { new_date }
+  is_before_switch = @switch_at is some(first) and number < first
+  if not @is_frozen and not is_before_switch { return new_date }
+
+  old_date = @old_dates(number)[number - 1]
+  if @is_past_switch(old_date) { fail LegacyError.past_switch }
+  old_date
 }
