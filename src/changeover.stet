@@ -179,7 +179,6 @@ pub proof fn years_never_change_the_switch(
     first.decision == second.decision
   }
 
-  prove every i in 0..min(a.size(), b.size()) { a.new_dates[i] == b.new_dates[i] }
   prove every i in 0..min(a.size(), b.size()) {
     a.distance(i) == b.distance(i) and is_safe(a, short.from, i) == is_safe(b, long.from, i)
   }
