@@ -28,9 +28,19 @@ test "$(grep -c ,frozen, plan)" = 500
 "$PROGRAM" dates many --from 2027-01-06 > dates
 test "$(count_unbroken dates)" = 5000
 
+# Once the plan is recorded, a run two years later that ends in the same month lists the same dates.
+cut -d, -f6 plan | paste -d, many - > agreed
+test "$("$PROGRAM" plan agreed --from 2029-01-30 | grep -c ,recorded,)" = 4500
+"$PROGRAM" dates agreed --from 2029-01-30 --years 3 | cmp - dates
+
 printf '%s\nann,0001-01,1,31,no\ncy,0001-01,1,31,yes\n' $header > longest
 "$PROGRAM" dates longest --from 5000-12-01 --years 4999 > dates
 test "$(count_unbroken dates)" = 2
 grep -qx ann,119988,9999-12-31,schedule dates
 test "$("$PROGRAM" compare longest --from 5000-12-01 --years 4999 | tail -n 1)" = cy,119988,9999-12-28,9999-12-31,3
 test "$("$PROGRAM" date longest cy 119988)" = 9999-12-28
+
+printf '%s,switch_at\nann,0001-01,1,31,no,119988\n' $header > latest
+"$PROGRAM" plan latest --from 0001-01-01 | grep -q '^ann,recorded,61,.*,119988,9999-11-29,9999-12-31$'
+test "$("$PROGRAM" date latest ann 119987)" = 9999-11-29
+test "$("$PROGRAM" date latest ann 119988)" = 9999-12-31
