@@ -1,11 +1,7 @@
 # Notes
 
 ## Open questions
-- **May a schedule go on drifting after `--from`?** The switch waits for the occurrence that moves least, which can take a year. The alternative is to switch at the first safe one.
-- **Which ids are the same customer, and who opens the reports?** Ids that differ in case, in how an accent is encoded or in a blank inside them are different customers. They're printed unchanged, so a spreadsheet would run `=1+1` as a formula. The alternatives are to refuse ids that look alike, and to escape formulas, which changes those ids for a program that reads the reports.
-- **Does a weekend make the old module drift too?** SPEC.md says that the 31st slips to the 28th "and stays there". That's only true if the old module steps from the previous date as it was before the weekend move, so it does. The changeover doesn't depend on this, and takes any old dates that are in order.
-- **Which way does a date move off a weekend?** SPEC.md doesn't say. It goes to the Monday after, unless that's in the next month, and then to the Friday before. So no month loses its occurrence to the next.
-- **What is a "last weekday"?** It may be the last day from Monday to Friday, or the last Friday (or other named day) of the month. Both are offered. The old module knows neither, and repeats the first date's day of the month.
+- **Should a heading that's nearly `switch_at` be refused?** The column is optional and other columns are ignored, so under `Switch_At` or `switch at` no switch is recorded, and there's no error. `plan` shows it, by saying `switch` and not `recorded`. The alternative is to refuse such a heading, and with it some files that are read today.
 
 ## Rules that must always hold
 1. My date comes from my original schedule. A short month or a weekend never shifts a later one.
@@ -18,6 +14,12 @@
 8. Recording the switch that `plan` proposes changes nothing that `dates` prints for that `--from`.
 
 ## Other rules
+- With no recorded switch, `date` gives the new date unless the schedule is frozen.
+- A proposed switch is the one that moves least, even if the schedule drifts for another year meanwhile.
+- Ids are compared exactly and printed unchanged. Those that differ in case, in how an accent is encoded or in a blank inside them are different customers.
+- The old module steps from the previous date as it was before its weekend move.
+- A weekend goes to the Monday after, or to the Friday before at a month's end.
+- A last weekday is either the last day from Monday to Friday or the last named day. The old module knows neither, and repeats the first date's day of the month.
 - An occurrence on the `--from` day itself hasn't happened yet.
 - A report, and the year that's searched for a switch, run to the end of their last month. Both always reach the first occurrence after `--from`'s month, however far off that is.
 - `--years` never changes the proposed switch.

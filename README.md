@@ -16,7 +16,9 @@ Put the schedules in a CSV file, such as schedules.csv:
 
 Each row has to be on one line. The file is refused if any cell has a line break in it, even a heading or a real note of several lines in a column that's otherwise ignored. Such a cell can't be told from two stray quotes, such as ditto marks, with customers between them.
 
-**One occurrence,** counting from 1. This is its new date unless the schedule is frozen, even if it comes before the switch. For what the customer gets then, use `dates`.
+Ids are compared exactly and printed unchanged, so a spreadsheet that opens a report may take one, such as `=1+1`, for a formula.
+
+**One occurrence,** counting from 1. This is its old date if the schedule is frozen or it comes before a [recorded switch](#the-routine), and otherwise its new date. A switch that's only proposed doesn't count.
 
     $ tmp/main date schedules.csv ann 6
     2027-03-31
@@ -29,7 +31,7 @@ Each row has to be on one line. The file is refused if any cell has a line break
     ann,2,2026-11-30,2026-11-30,0
     ann,3,2026-12-30,2026-12-31,1
 
-**Where to switch.** Occurrence `switch_at` is the first to have its new date. Neither of its dates is before `--from`, and its new date follows the previous old one. Of those in the first year, it's the one that moves least, and then the earliest.
+**Where to switch.** `plan` proposes an occurrence, `switch_at`, to be the first that has its new date. Neither of its dates is before `--from`, and its new date follows the previous old one. Of those in the first year, it's the one that moves least, and then the earliest.
 
     $ tmp/main plan schedules.csv --from 2027-01-06
     id,action,compared,differing,max_shift_days,switch_at,last_old_date,first_new_date
@@ -37,7 +39,7 @@ Each row has to be on one line. The file is refused if any cell has a line break
     bo,switch,24,23,7,4,2026-10-26,2027-01-29
     cy,frozen,64,50,3,,,
 
-**The dates that customers get** under that plan. Nothing is saved, so once you've chosen a `--from`, keep using it. A different one can skip or double an occurrence.
+**The dates that customers get** under that plan. Until a switch is recorded, each run proposes it afresh, and a different `--from` can skip or double an occurrence.
 
     $ tmp/main dates schedules.csv --from 2027-01-06 | head -7
     id,number,date,source
@@ -48,26 +50,57 @@ Each row has to be on one line. The file is refused if any cell has a line break
     ann,5,2027-02-26,schedule
     ann,6,2027-03-31,schedule
 
+## The routine
+1. Run `plan`, as above.
+2. Record its switches, by copying each `switch_at` into a column with just that heading. You can choose another number, such as an earlier one. The program never writes the file.
+
+       id,first_month,every_months,day,frozen,switch_at
+       ann,2026-10,1,31,no,4
+       bo,2026-04,3,last-friday,no,4
+       cy,2026-10,1,31,yes,
+
+3. Use `dates`, or `date`. In both, occurrences before `switch_at` now have their old dates and the rest have their new ones, whatever `--from` and `--years` are.
+
+       $ tmp/main dates schedules.csv --from 2027-03-30 | grep ann,6,
+       ann,6,2027-03-31,schedule
+       $ tmp/main date schedules.csv ann 3
+       2026-12-30
+
+**Entering or changing a switch that has already passed rewrites history.** The program can't know when a number was written, so it takes it as given. It may then show past occurrences on days when they weren't served, and skip or double one that's near. Removing a switch can do the same. So record each switch before it comes, and leave it alone afterward.
+
+`plan` gives such a schedule the action `recorded`, with the dates on either side of its switch, even if those are past the report's end. `compare` and the three figures in `plan` don't change.
+
+    $ tmp/main plan schedules.csv --from 2027-03-30
+    id,action,compared,differing,max_shift_days,switch_at,last_old_date,first_new_date
+    ann,recorded,66,51,3,4,2026-12-30,2027-01-29
+    bo,recorded,24,23,7,4,2026-10-26,2027-01-29
+    cy,frozen,66,51,3,,,
+
+The column is optional, and an empty cell records nothing. The whole file is refused if a `switch_at` isn't a whole number of at least 1, if that occurrence is after the year 9999, or if the schedule is frozen, since freezing it would undo its switch.
+
+## Exit codes
 It exits with 2 for a mistake in the command line or the file, before it prints any report. It exits with 3 if the old module fails or a result can't be written, and the output is then incomplete. If the reader of its output goes away, as with `| head`, it ends quietly with 141.
 
 ## How sure it is
 **Proved,** for every schedule and any answer from the old module that passes the check below:
 - A new date is the schedule's due day in that occurrence's own month, moved off a weekend as described above. No earlier occurrence affects it.
 - The old dates behind every report are the old module's own answer, unchanged, for that schedule's first due day and interval.
-- What `date` prints is for the id and the number that were asked for. It's that occurrence's old date if the schedule is frozen, and its new date otherwise.
+- What `date` prints is for the id and the number that were asked for. It's that occurrence's old date if the schedule is frozen or it comes before a recorded switch, and its new date otherwise.
 - The schedules are just the rows that the CSV library read. None is dropped, and only a repeated id refuses them after that.
 - Each report is started with all of those schedules, and with the command's `--from` and `--years`. Each switch is proposed for that same period.
 - A report that finishes has compared each schedule once, in order, from its first occurrence to the end of the period's last month. It always reaches the first occurrence after `--from`'s month, if there's one by 9999.
 - In the list that `dates` prints from, each number from 1 on appears exactly once, and the dates rise. Those before the switch are the old ones, and the rest are the new ones.
-- In that list, an occurrence whose old date is before `--from` keeps it, and no other is moved to before `--from`. A frozen schedule has only its old dates.
-- A schedule that isn't frozen switches if its first year has a safe occurrence. The switch is the safe one there that moves by the fewest days, and the earliest of those.
+- Under a recorded switch, that list chooses between an occurrence's old date and its new one just as `date` does, whatever `--from` and `--years` are. So each has one date, if the old module gives the same dates each time and when it's asked for more.
+- Recording the proposed switch leaves that list as it was for that period, if the old module gives the same dates again.
+- With no recorded switch, an occurrence in that list whose old date is before `--from` keeps it, and no other is moved to before `--from`. A frozen schedule has only its old dates.
+- A schedule that isn't frozen and has no recorded switch is given one if its first year has a safe occurrence. The switch is the safe one there that moves by the fewest days, and the earliest of those.
 - There is such a switch if the old dates stay in their own months and an occurrence is left after `--from`'s month. `--years` doesn't change it, if the old module gives the same dates when it's asked for more.
-- A row of `compare` has that occurrence's two dates and the days between them. A row of `plan` has the same switch, and the same dates on either side of it, as the list for `dates`, and its figures sum up the rows of `compare`.
+- A row of `compare` has that occurrence's two dates and the days between them. A row of `plan` has the same switch, and the same dates on either side of it, as the list for `dates`, and its figures sum up the rows of `compare`. A recorded switch past the end of that list has the two dates that `date` gives.
 - No index in the program's own Stet code is out of range, and no arithmetic there overflows.
 
 **Where the proofs stop:** they begin with the file's text and the command, once those have been read and passed on. The CSV library's reading of that text isn't part of them. For the three reports they end with the rows, before those are written as CSV. They don't see into the Python.
 
-**Checked on every call:** the old module gives as many dates as it was asked for, in rising order, no two schedules share an id, and no id begins or ends with a blank character.
+**Checked on every call:** the old module gives as many dates as it was asked for, in rising order, and any that's used before a recorded switch is earlier than the switch's new date. No two schedules share an id, and no id begins or ends with a blank character. A `switch_at` is an occurrence by 9999 of a schedule that isn't frozen.
 
 **Only tested:**
 - The Python: that it drifts as it always has, keeps each date in its own month, gives the same dates when it's asked for more, and moves a weekend as the new dates do. So it's only tested that an *old* date is never on a weekend.
