@@ -107,6 +107,15 @@ test "every command refuses a file with a switch_at that can't be kept" with sce
   })
 }
 
+test "every command refuses a heading that's nearly switch_at" with scenarios {
+  with_file("id,first_month,every_months,day,frozen,Switch At\nann,2026-10,1,31,no,4\n", () => {
+    for command in every_command {
+      expect run_command(command)
+        == refused(`in: the heading "Switch At" has to be spelled switch_at`)
+    }
+  })
+}
+
 test "compare lists the old and the new date of each occurrence" with scenarios {
   with_rows("\"Lee, Bo\",2026-08,3,last-friday,no", () => {
     expect run_command("compare in --from 2026-10-01 --years 1") == printed("""

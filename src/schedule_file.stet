@@ -2,6 +2,11 @@
 import csv
 import ./schedule { Schedule }
 
+const switch_heading = "switch_at"
+
+// What's ignored around a cell.
+const padding = ascii_set(" \t")
+
 pub data RepeatedId { id: Text }
 
 RepeatedId is Shown {
@@ -13,6 +18,14 @@ pub data LineBreakInCell { line: Int }
 LineBreakInCell is Shown {
   fn text(self) -> Text {
     "a cell has a line break, on line {@line} (perhaps a quote isn't closed)"
+  }
+}
+
+pub data NearMiss { heading: Text }
+
+NearMiss is Shown {
+  fn text(self) -> Text {
+    "the heading \"{@heading}\" has to be spelled {switch_heading}"
   }
 }
 
@@ -35,6 +48,24 @@ fn refuse_line_breaks(text: Str) {
   }
 }
 
+fn headings(text: Str) -> List<Text> {
+  var reader = csv.reader(text, ',')
+  if not reader.next() { return [] }
+  reader.row.map(cell => "{cell.trim_chars(padding)}")
+}
+
+fn is_near_miss(heading: Str) -> Bool {
+  letters = heading.lower_ascii().replace(" ", "").replace("-", "").replace("_", "")
+  letters == "switchat" and heading != switch_heading
+}
+
+// Such a column would be ignored like any other, and the switches in it with it.
+fn refuse_near_misses(text: Str) {
+  for heading in headings(text) {
+    if is_near_miss(heading) { fail NearMiss { heading } }
+  }
+}
+
 spec fn has_distinct_ids(schedules: [Schedule]) -> Bool {
   every i in 0..schedules.size {
     every j in 0..i { schedules[j].id != schedules[i].id }
@@ -48,7 +79,7 @@ pub fn parse(text: Str) -> List<Schedule> {
 
   // A row that was dropped would skip all of them.
   claim before csv.decode<Schedule>(given, _, _) {
-    given == text and refuse_line_breaks(text) returned _
+    given == text and refuse_line_breaks(text) returned _ and refuse_near_misses(text) returned _
   }
 
   claim if succeeds {
@@ -58,12 +89,14 @@ pub fn parse(text: Str) -> List<Schedule> {
   // Once the rows have been read, only a repeated id refuses them.
   claim if fails {
     refuse_line_breaks failed _
+      or refuse_near_misses failed _
       or csv.decode<Schedule> failed _
       or any csv.decode<Schedule> returned rows { not has_distinct_ids(rows) }
   }
 
   refuse_line_breaks(text)
-  options = csv.RecordOptions { allow_missing: ["switch_at"], trim_cells: true }
+  refuse_near_misses(text)
+  options = csv.RecordOptions { allow_missing: [switch_heading], trim_cells: true }
   schedules = csv.decode<Schedule>(text, ',', options)
   var ids = Set<Text>()
   for at, schedule in schedules {

@@ -101,6 +101,26 @@ test "a misspelled heading is refused" {
   expect refusal("id,first_month,every_months,day,frozn\n").contains("frozen")
 }
 
+test "a heading that's nearly switch_at is refused, even beside the real one or twice" {
+  heading = each("Switch At", "SWITCH_AT", "switchat", "switch-at", "switch__at", "_s w-itch_at-")
+  cell = each("{heading}", " \t{heading}\t ", "\" {heading}\"")
+  others = header.trim()
+  line = each("{others},{cell}", "{cell},{others},switch_at", "{others},{cell},{cell}")
+  expect parse("{each("", "\u{feff}", "\r\n")}{line}\n") fails NearMiss { heading }
+}
+
+test "any other heading is an ignored column, and a near miss in a row is only a cell" {
+  heading =
+    each("switch", "switch_at2", "switch.at", "switch\tat", "switch\u{a0}at", "ſwitch_at", "_")
+  expect parse("{header.trim()},{heading}\nann,2025-01,1,31,no,Switch At")
+    == [schedule_of("2025-01", 1, "31")]
+}
+
+test "switch_at may have spaces and tabs around it" {
+  heading = each(" switch_at", "\tswitch_at \t", "\" switch_at\t\"")
+  expect parse("{header.trim()},{heading}\nann,2025-01,1,31,no,4")[0].switch_at == 4
+}
+
 // If those spaces were ignored, these two ditto marks would make bo's row part of ann's note.
 test "a quote after a space is refused" {
   expect parse("""
