@@ -151,6 +151,18 @@ pub fn Changeover.of(take comparison: Comparison, period: Period) -> Changeover 
   Changeover { comparison, from: period.from, decision: :recorded(number - 1) }
 }
 
+// Returns the schedule with its proposed switch recorded, if it has one.
+pub fn Changeover.recorded_schedule(self) -> Schedule {
+  claim if @decision is :switch_at(index) {
+    result == Schedule { ..@comparison.schedule, switch_at: index + 1 }
+  } else {
+    result == @comparison.schedule
+  }
+
+  :switch_at(index) = @decision else return @comparison.schedule
+  Schedule { ..@comparison.schedule, switch_at: index + 1 }
+}
+
 // Recording the proposed switch changes nothing in the list, if the old module's dates agree.
 pub proof fn recording_changes_nothing(proposed: Changeover, recorded: Comparison, period: Period) {
   require proposed.decision is :switch_at(index) and recorded.schedule.switch_at == index + 1
@@ -202,6 +214,30 @@ pub proof fn nobody_is_left_behind(comparison: Comparison, period: Period) {
     period.from,
     comparison.schedule.count_through(period.from.year_month()),
   )
+}
+
+// A schedule that has no safe switch doesn't gain one on a later day, so `record` has nothing to
+// add to its own output. That needs the old dates to agree, and to stay in their own months.
+pub proof fn waiting_finds_no_switch(a: Comparison, b: Comparison, earlier: Period, later: Period) {
+  require a.schedule == b.schedule and a.schedule.needs_switch() and earlier.from <= later.from
+  require a.size() == earlier.count(a.schedule) and b.size() == later.count(b.schedule)
+  require every i in 0..min(a.size(), b.size()) { a.old_dates[i] == b.old_dates[i] }
+  require every i, date in a.old_dates {
+    date.year * 12 + date.month - 1 == a.schedule.month_of(i + 1)
+  }
+
+  require Changeover.propose(a, earlier).decision is :no_safe_switch
+
+  claim Changeover.propose(b, later).decision is :no_safe_switch
+
+  if a.schedule.count_through(earlier.from.year_month()) < a.schedule.count_through(last_month) {
+    nobody_is_left_behind(a, earlier)
+  }
+
+  prove a.size() == b.size()
+  prove every i in 0..b.size() {
+    if is_candidate(b, later.from, i) { is_candidate(a, earlier.from, i) }
+  }
 }
 
 pub type Source = old_module | schedule

@@ -16,6 +16,15 @@ pub Period is cli.Cli { from as "--from YYYY-MM-DD" }
 
 pub fn Period.first_year(self) -> Period { Period { ..self, years: 1 } }
 
+// Where a period begins, for a command that only looks for switches, and so has no --years.
+pub data Start {
+  from: FirstDay,  // the first day that the changeover may affect
+} where from.year < 9999, "--from has to be before the year 9999"
+
+pub Start is cli.Cli { from as "--from YYYY-MM-DD" }
+
+pub fn Start.first_year(self) -> Period { Period { from: @from, years: 1 } }
+
 // Whether an occurrence is reached by looking this many years beyond `from`, to the end of that
 // month. The first one after `from`'s own month always is, unless it's past the calendar's end.
 pub spec fn is_reached(schedule: Schedule, number: Int, from: Date, years: Int) -> Bool {

@@ -8,7 +8,7 @@ import csv
 import io
 import system
 import ./changeover { Changeover }
-import ./comparison { Comparison, Period }
+import ./comparison { Comparison, Period, Start }
 import ./legacy { LegacyError }
 import ./reports
 import ./schedule { Number, Schedule }
@@ -20,6 +20,7 @@ type Command =
   | compare(file: cli.File, Period)  // list the old and the new date of each occurrence
   | plan(file: cli.File, Period)  // propose where each schedule switches over
   | dates(file: cli.File, Period)  // list the dates that customers get under that plan
+  | record(file: cli.File, Start)  // print the file with that plan's switches filled in
 
 Command is cli.Cli
 
@@ -33,10 +34,15 @@ claim before reports.comparison_rows(comparison) {
 
 claim before Changeover.of(comparison, _) { comparison.schedule.was_given(comparison.old_dates) }
 
-fn read_schedules(file: cli.File) -> List<Schedule> {
-  text = io.read_text(file.path()) catch e { fail Failure.bad_input("{e}") }
+fn read_text(file: cli.File) -> Text {
+  io.read_text(file.path()) catch e { fail Failure.bad_input("{e}") }
+}
+
+fn parse_schedules(file: cli.File, text: Str) -> List<Schedule> {
   schedule_file.parse(text) catch e { fail Failure.bad_input("{file}: {e}") }
 }
+
+fn read_schedules(file: cli.File) -> List<Schedule> { parse_schedules(file, read_text(file)) }
 
 fn print_date(schedules: [Schedule], id: Str, number: Number) {
   // It prints one date, and that's the date of the customer and the occurrence that were asked for.
@@ -87,6 +93,58 @@ fn print_report<Row: csv.Csv + Owned>(
   }
 }
 
+// Whether a schedule is as it was, apart from gaining a switch that it needed.
+spec fn is_kept(original: Schedule, recorded: Schedule) -> Bool {
+  recorded == original
+    or original.needs_switch() and original == Schedule { ..recorded, switch_at: none }
+}
+
+fn with_proposed_switch(schedule: Schedule, period: Period) -> Schedule {
+  claim if succeeds { is_kept(schedule, result) }
+  claim if succeeds and schedule.needs_switch() {
+    any Changeover.of(comparison, given) returned changeover {
+      comparison.schedule == schedule
+        and given == period
+        and result == changeover.recorded_schedule()
+    }
+  }
+
+  if not schedule.needs_switch() { return schedule }
+  changeover = Changeover.of(Comparison.of(schedule, period), period) catch e {
+    fail Failure.unfinished("{schedule.id}: {e}")
+  }
+
+  changeover.recorded_schedule()
+}
+
+// Prints nothing until every switch is known, since half a file would pass for a whole one.
+fn print_with_switches(file: cli.File, period: Period) {
+  claim if fails { print never called or print failed _ }
+  claim if succeeds {
+    any schedule_file.with_switches returned filled { io.printed() == filled.bytes }
+  }
+
+  // The harm: a customer is lost, or anything of theirs changes but a switch that was missing.
+  claim before schedule_file.with_switches(text, recorded) {
+    any schedule_file.parse(given) returned originals {
+      given == text
+        and recorded.size == originals.size
+        and every i in 0..recorded.size { is_kept(originals[i], recorded[i]) }
+    }
+  }
+
+  text = read_text(file)
+  originals = parse_schedules(file, text)
+  var recorded = List<Schedule>()
+  for at, schedule in originals {
+    invariant recorded.size == at and every i in 0..at { is_kept(originals[i], recorded[i]) }
+
+    recorded.push(with_proposed_switch(schedule, period))
+  }
+
+  print(schedule_file.with_switches(text, recorded))
+}
+
 fn print(text: Str) {
   io.with_stdout(add => add(text)) catch e {
     fail Failure.unfinished("the output is incomplete: {e}")
@@ -102,6 +160,7 @@ fn run(command: Command) {
   // A switch that was proposed for another --from could skip or double an occurrence.
   claim before Changeover.of(_, period) {
     command is :plan(_, asked) | :dates(_, asked) and asked == period
+      or command is :record(_, start) and start.from == period.from
   }
 
   // A report covers all of the schedules that were read, over the period that was asked for.
@@ -122,6 +181,7 @@ fn run(command: Command) {
     :dates(file, period) => print_report(read_schedules(file), period, comparison => {
       Changeover.of(comparison, period).occurrences()
     })
+    :record(file, start) => print_with_switches(file, start.first_year())
   }
 }
 

@@ -2,7 +2,7 @@
 import glue
 import sim
 import time { Date, YearMonth }
-import server/scenarios { CommandResult, run_command, start_command, write_file }
+import server/scenarios { CommandResult, read_file, run_command, start_command, write_file }
 import ./days { DueDay }
 import ./helpers { day, day_list, schedule_of }
 import ./legacy { Interval, Legacy }
@@ -21,6 +21,7 @@ const every_command: List<Text> = [
   "compare in --from 2027-01-06",
   "plan in --from 2027-01-06",
   "dates in --from 2027-01-06",
+  "record in --from 2027-01-06",
 ]
 
 // Runs a test's commands on a machine that has this text in the file `in`.
@@ -334,18 +335,27 @@ test "a crash of the old module ends with 3" with Legacy = CrashingModule {}, sc
   })
 }
 
-// Expects all that the three reports print to be what the model says.
-fn expect_model_reports(schedules: [Schedule], from: Date, years: Int) {
-  var rows = "", expected = model.Reports {}
+fn file_of(schedules: [Schedule]) -> Text {
+  var rows = ""
   for schedule in schedules {
     frozen = if schedule.is_frozen { "yes" } else { "no" }
     switch_at = if schedule.switch_at is some(number) { "{number}" } else { "" }
     rows.add("{schedule.id},{schedule.first_month},{schedule.every_months},{schedule.day},")
     rows.add("{frozen},{switch_at}\n")
-    expected.add(schedule, from, years)
   }
 
-  with_file(switch_header + rows, () => {
+  switch_header + rows
+}
+
+// Expects all that the three reports and `record` print to be what the model says.
+fn expect_model_reports(schedules: [Schedule], from: Date, years: Int) {
+  var expected = model.Reports {}
+  for schedule in schedules { expected.add(schedule, from, years) }
+
+  with_file(file_of(schedules), () => {
+    recorded = file_of(schedules.map(schedule => model.recorded(schedule, from)))
+    expect run_command("record in --from {from}") == CommandResult { stdout: recorded }
+
     for (command, lines) in [
       ("compare", expected.compare),
       ("plan", expected.plan),
@@ -378,19 +388,20 @@ fn Customer.schedule(self, id: Str) -> Schedule {
   }
 }
 
+fn schedules_of(drawn: [Customer]) -> List<Schedule> {
+  List.filled_by(drawn.size, index => drawn[index].schedule("c{9 - index}"))
+}
+
+fn day_at(offset: DayOffset) -> Date {
+  Date.from_day_number(day("2025-01-01").day_number() + offset)
+}
+
 test "the reports match a plain model" (
   customers_in_file: [Customer; 4],
   offset: DayOffset,
   years: FewYears,
 ) with scenarios {
-  var schedules = List<Schedule>()
-  for index, customer in customers_in_file { schedules.push(customer.schedule("c{9 - index}")) }
-
-  expect_model_reports(
-    schedules,
-    Date.from_day_number(day("2025-01-01").day_number() + offset),
-    years,
-  )
+  expect_model_reports(schedules_of(customers_in_file), day_at(offset), years)
 }
 
 // A --from between an occurrence's two dates is where one could be skipped or doubled.
@@ -432,7 +443,7 @@ test "under a recorded switch, date and dates agree, whatever the period" (
 ) with scenarios {
   schedule = customer.schedule("ann")
   row = "ann,{schedule.first_month},{schedule.every_months},{schedule.day},no,{switch_at}"
-  from = Date.from_day_number(day("2025-01-01").day_number() + offset)
+  from = day_at(offset)
   with_file(switch_header + row, () => {
     listed = run_command("dates in --from {from} --years {years}")
     expect listed.exit_code == 0
@@ -450,7 +461,7 @@ test "recording the proposed switch changes nothing that dates or compare prints
 ) with scenarios {
   schedule = customer.schedule("ann")
   text = "{switch_header}ann,{schedule.first_month},{schedule.every_months},{schedule.day},no,"
-  from = Date.from_day_number(day("2025-01-01").day_number() + offset)
+  from = day_at(offset)
   arguments = "in --from {from} --years {years}"
   with_file(text, () => {
     (plan, dates) = (run_command("plan {arguments}").stdout, run_command("dates {arguments}"))
@@ -459,5 +470,96 @@ test "recording the proposed switch changes nothing that dates or compare prints
     expect run_command("plan {arguments}").stdout == plan.replace(",switch,", ",recorded,")
     expect run_command("dates {arguments}") == dates
     expect run_command("compare {arguments}") == compared
+  })
+}
+
+test "record adds a missing column to every row, and never writes the file" with scenarios {
+  text = """
+    id,first_month,every_months,day,frozen,note
+    ann,2026-10,1,31,no,"by post, ""urgent\"\"\"
+
+    "bo", 2026-04 ,3.0,last-friday,N,007
+    ,,,,,
+    cy,2026-10,1,31,yes,
+    di,2027-05,1,30,no,new
+    """
+  stdout = """
+    id,first_month,every_months,day,frozen,note,switch_at
+    ann,2026-10,1,31,no,"by post, ""urgent\"\"\",4
+
+    "bo", 2026-04 ,3.0,last-friday,N,007,4
+    ,,,,,,
+    cy,2026-10,1,31,yes,,
+    di,2027-05,1,30,no,new,1
+    """
+  with_file(text, () => {
+    expect run_command("record in --from 2027-01-06") == CommandResult { stdout }
+    expect read_file("in") == text
+  })
+}
+
+test "record replaces a whole empty cell, and leaves the others as written" with scenarios {
+  text = """
+    note,switch_at,id,first_month,every_months,day,frozen
+    "a,,b",4.0,ann,2026-10,1,31,no
+    "c,,d","",bo,2026-04,3,last-friday,no
+    , ,cy,2026-10,1,31,yes
+    , ,ed,2026-10,1,31,no
+    """
+  with_file("{text}\n", () => {
+    expect run_command("record in --from 2027-03-30") == printed("""
+      note,switch_at,id,first_month,every_months,day,frozen
+      "a,,b",4.0,ann,2026-10,1,31,no
+      "c,,d",5,bo,2026-04,3,last-friday,no
+      , ,cy,2026-10,1,31,yes
+      ,11,ed,2026-10,1,31,no
+      """)
+  })
+}
+
+test "record keeps a byte-order mark and CRLF, and fills in no unsafe switch" with scenarios {
+  with_file("\u{feff}{header.trim()}\r\ned,2020-01,100000,15,no\r\n", () => {
+    expect run_command("record in --from 2027-01-06")
+      == printed("\u{feff}{switch_header.trim()}\r\ned,2020-01,100000,15,no,\r")
+  })
+}
+
+test "record takes the days that plan --years 1 takes, and no --years" with scenarios {
+  with_rows("ann,9998-12,1,31,no", () => {
+    expect run_command("record in --from {each("0001-01-01", "9998-12-31")}")
+      == CommandResult { stdout: "{switch_header}ann,9998-12,1,31,no,1" }
+    expect run_command("record in --from 9999-01-01")
+      == refused("--from has to be before the year 9999 (see --help)")
+    for options in ["", "--from 0000-12-31", "--from 2027-01-06 --years 1"] {
+      result = run_command("record in {options}")
+      expect result.exit_code == 2 and result.stdout == ""
+    }
+  })
+}
+
+test "record prints nothing if the old module fails, even for the last schedule" with scenarios {
+  with_rows("ann,2027-01,12,6,no\nbo,2027-01,12,7,no", () => {
+    Legacy.occurrences.answer_next(:ok(day_list("2027-01-06 2028-01-06")))
+    Legacy.occurrences.answer_next(:malformed)
+    expect run_command("record in --from 2027-01-06")
+      == CommandResult { exit_code: 3, stderr: "monthly-dates: bo: the old module didn't answer\n" }
+  })
+}
+
+test "record's output gives the same dates, and recording it again changes nothing" (
+  drawn: [Customer; 4],
+  offset: DayOffset,
+  other_offset: DayOffset,
+  years: FewYears,
+) with scenarios {
+  (from, later) = (day_at(min(offset, other_offset)), day_at(max(offset, other_offset)))
+  only_once = Schedule { ..schedule_of("2026-01", 100_000, "15"), id: "once" }
+  with_file(file_of(schedules_of(drawn) + [only_once]), () => {
+    dates = run_command("dates in --from {from} --years {years}")
+    recorded = run_command("record in --from {from}")
+    expect dates.exit_code == 0 and recorded.exit_code == 0
+    write_file("in", recorded.stdout)
+    expect run_command("dates in --from {from} --years {years}") == dates
+    for again in [from, later] { expect run_command("record in --from {again}") == recorded }
   })
 }

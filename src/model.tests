@@ -74,16 +74,18 @@ fn proposed_switch(schedule: Schedule, from: Date) -> Int? {
   safe.min_by(pair => (pair.shift().abs(), pair.number))?.number
 }
 
+// The schedule as `record` leaves it.
+pub fn recorded(schedule: Schedule, from: Date) -> Schedule {
+  if schedule.switch_at is not none { return schedule }
+  number = proposed_switch(schedule, from) else return schedule
+  Schedule { ..schedule, switch_at: number }
+}
+
 fn cell_of(date: Date?) -> Text { "{date else panic("a switch is within the calendar")}" }
 
 pub fn Reports.add(edit self, schedule: Schedule, from: Date, years: Int) {
   pairs = pairs_until(schedule, from, years)
-  switch: Int? = if schedule.switch_at is some(recorded) {
-    recorded
-  } else {
-    proposed_switch(schedule, from)
-  }
-
+  switch = recorded(schedule, from).switch_at
   for pair in pairs {
     start = "{schedule.id},{pair.number}"
     @compare.add("{start},{pair.old_date},{pair.new_date},{pair.shift()}\n")

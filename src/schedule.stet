@@ -107,6 +107,9 @@ pub fn Schedule.old_dates(self, count: Size) -> List<Date> {
   legacy.dates(@day.in_month(@first_month), @every_months, count)
 }
 
+// Whether the file leaves it open when this schedule switches.
+pub fn Schedule.needs_switch(self) -> Bool { not @is_frozen and @switch_at is none }
+
 // Whether the file says that this occurrence stays on its old date.
 pub spec fn Schedule.keeps_old_date(self, number: Int) -> Bool {
   @is_frozen or @switch_at is some(first) and number < first
