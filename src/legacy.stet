@@ -11,7 +11,13 @@ pub port Legacy {
     -> ok(List<Date>) | failed(glue.LibraryError)
 }
 
-pub type LegacyError = failed(Text) | no_answer | wrong_count | out_of_order | past_switch
+pub type LegacyError =
+  | failed(Text)
+  | no_answer
+  | wrong_count
+  | out_of_order
+  | past_switch
+  | wrong_month
 
 LegacyError is Shown {
   fn text(self) -> Text {
@@ -21,6 +27,7 @@ LegacyError is Shown {
       :wrong_count => "the old module gave the wrong number of dates"
       :out_of_order => "the old module gave dates that repeat or go backward"
       :past_switch => "the old module gave a date that isn't before the new date of switch_at"
+      :wrong_month => "the old module gave a date that's outside its own month"
     }
   }
 }

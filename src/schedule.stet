@@ -52,6 +52,18 @@ pub fn Schedule.count_through(self, month: YearMonth) -> Size {
   if months < 0 { 0 } else { months / @every_months + 1 }
 }
 
+// Counts the occurrences in the months before this one.
+pub fn Schedule.count_before(self, month: YearMonth) -> Size {
+  claim every number: Int {
+    if number >= 1 {
+      (number <= result) == (@month_of(number) < month.year * 12 + month.month - 1)
+    }
+  }
+
+  months = @first_month.months_until(month)
+  if months <= 0 { 0 } else { (months - 1) / @every_months + 1 }
+}
+
 // Returns the day on which an occurrence is due, before any weekend move. The first is number 1.
 // Returns none if there's no such occurrence by the end of 9999.
 pub fn Schedule.due_date(self, number: Int) -> Date? {

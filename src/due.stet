@@ -1,0 +1,107 @@
+// Finds the occurrences whose dates are within some days.
+//
+// Old dates and new ones both stay in their occurrence's own month, so only the months of those
+// days are looked at, however long ago a schedule began.
+import cli
+import csv
+import time { Date }
+import ./changeover { Source }
+import ./comparison { FirstDay }
+import ./legacy { Legacy, LegacyError }
+import ./schedule { Number, Schedule, last_month }
+
+pub data Days {
+  first: FirstDay,  // the first day to list
+  last: Date?,      // the last day to list, if that's a later one
+} where last is not some(day) or first <= day, "--last is before --first"
+
+pub Days is cli.Cli { first as "--first YYYY-MM-DD", last as "--last YYYY-MM-DD" }
+
+fn Days.last_day(self) -> Date { @last else @first }
+
+pub data DueRow { date: Date, id: Text, number: Int, source: Source, next_date: Date? }
+
+pub DueRow is csv.Csv
+
+spec fn Days.includes(self, date: Date) -> Bool {
+  if @last is some(day) { @first <= date and date <= day } else { date == @first }
+}
+
+spec fn are_in_own_months(schedule: Schedule, old_dates: [Date]) -> Bool {
+  every i, date in old_dates { date.year * 12 + date.month - 1 == schedule.month_of(i + 1) }
+}
+
+spec fn has_switched(schedule: Schedule, day: Date) -> Bool {
+  schedule.switch_at is some(number) and schedule.new_date(number) is some(date) and date <= day
+}
+
+// How many dates the old module has to give: none if no old date is in the months of these days,
+// and otherwise one more than those months have, if that one is old too, to be the next date.
+fn old_count(schedule: Schedule, days: Days) -> Size {
+  claim if has_switched(schedule, days.first) { result == 0 }
+
+  before_switch = if schedule.switch_at is some(number) {
+    number - 1
+  } else {
+    schedule.count_through(last_month)
+  }
+
+  through = schedule.count_through(days.last_day().year_month())
+  if min(before_switch, through) <= schedule.count_before(days.first.year_month()) { return 0 }
+  min(before_switch, through + 1)
+}
+
+// A date outside its own month could be missed on its day, so that's a failure.
+fn needed_old_dates(schedule: Schedule, days: Days) -> List<Date> {
+  claim if succeeds {
+    result.size == old_count(schedule, days)
+      and are_in_own_months(schedule, result)
+      and (result.is_empty() or schedule.was_given(result))
+  }
+
+  claim if old_count(schedule, days) == 0 { succeeds and Legacy.occurrences never called }
+
+  count = old_count(schedule, days)
+  if count == 0 { return [] }
+  old_dates = schedule.old_dates(count)
+  for index, date in old_dates {
+    if schedule.due_date(index + 1)?.year_month() != date.year_month() {
+      fail LegacyError.wrong_month
+    }
+  }
+
+  old_dates
+}
+
+fn date_of(schedule: Schedule, old_dates: [Date], number: Number) -> Date? {
+  if number <= old_dates.size { old_dates[number - 1] } else { schedule.new_date(number) }
+}
+
+fn rows_from(schedule: Schedule, old_dates: [Date], days: Days) -> List<DueRow> {
+  before = schedule.count_before(days.first.year_month())
+  var rows = List<DueRow>()
+  for index in before..schedule.count_through(days.last_day().year_month()) {
+    number = index + 1
+    date = date_of(schedule, old_dates, number) else panic("its month is within the calendar")
+    if date < days.first or date > days.last_day() { continue }
+    rows.push(DueRow {
+      date,
+      id: schedule.id,
+      number,
+      source: if number <= old_dates.size { :old_module } else { :schedule },
+      next_date: date_of(schedule, old_dates, number + 1),
+    })
+  }
+
+  rows
+}
+
+// Returns one schedule's occurrences within these days.
+pub fn rows_of(schedule: Schedule, days: Days) -> List<DueRow> {
+  proved require not schedule.needs_switch()
+
+  // The old module can be retired once every switch has passed.
+  claim if has_switched(schedule, days.first) { succeeds and Legacy.occurrences never called }
+
+  rows_from(schedule, needed_old_dates(schedule, days), days)
+}
