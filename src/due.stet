@@ -23,10 +23,6 @@ pub data DueRow { date: Date, id: Text, number: Int, source: Source, next_date: 
 
 pub DueRow is csv.Csv
 
-spec fn Days.includes(self, date: Date) -> Bool {
-  if @last is some(day) { @first <= date and date <= day } else { date == @first }
-}
-
 spec fn are_in_own_months(schedule: Schedule, old_dates: [Date]) -> Bool {
   every i, date in old_dates { date.year * 12 + date.month - 1 == schedule.month_of(i + 1) }
 }
@@ -104,4 +100,12 @@ pub fn rows_of(schedule: Schedule, days: Days) -> List<DueRow> {
   claim if has_switched(schedule, days.first) { succeeds and Legacy.occurrences never called }
 
   rows_from(schedule, needed_old_dates(schedule, days), days)
+}
+
+// Puts each schedule's rows into one list by date. Those on one day stay in the schedules' order.
+pub fn merge(take lists: List<List<DueRow>>) -> List<DueRow> {
+  var rows = List<DueRow>()
+  for list in take lists { rows.append(list) }
+  rows.sort_by_int(row => row.date.day_number())
+  rows
 }

@@ -9,6 +9,7 @@ import io
 import system
 import ./changeover { Changeover }
 import ./comparison { Comparison, Period, Start }
+import ./due { Days, DueRow }
 import ./legacy { LegacyError }
 import ./reports
 import ./schedule { Number, Schedule }
@@ -21,6 +22,7 @@ type Command =
   | plan(file: cli.File, Period)  // propose where each schedule switches over
   | dates(file: cli.File, Period)  // list the dates that customers get under that plan
   | record(file: cli.File, Start)  // print the file with that plan's switches filled in
+  | due(file: cli.File, Days)  // list who is due on those days, once the switches are recorded
 
 Command is cli.Cli
 
@@ -145,6 +147,38 @@ fn print_with_switches(file: cli.File, period: Period) {
   print(schedule_file.with_switches(text, recorded))
 }
 
+// Prints nothing until every row is known, since half a day's list would pass for a whole one.
+fn print_due(schedules: [Schedule], days: Days) {
+  if schedules.first_where(schedule => schedule.needs_switch()) is some(undecided) {
+    fail Failure.bad_input(
+      "{undecided.id} has no switch_at: use record to fill it in, or if plan finds no safe switch, enter one or freeze the schedule"
+    )
+  }
+
+  var lists = List<List<DueRow>>()
+  for schedule in schedules {
+    lists.push(due.rows_of(schedule, days) catch e {
+      fail Failure.unfinished("{schedule.id}: {e}")
+    })
+  }
+
+  print_rows(due.merge(lists))
+}
+
+// Prints a batch at a time, so that a long list isn't in memory as text too.
+fn print_rows(rows: [DueRow]) {
+  var writer = csv.Writer.for_programs(',', line_ending: :lf)
+  writer.write_header<DueRow>()
+  print(writer.take_text())
+  for batch in rows.chunks(1000) {
+    for row in batch {
+      writer.write_record(row) catch _ { panic("every field of a row fits in a cell") }
+    }
+
+    print(writer.take_text())
+  }
+}
+
 fn print(text: Str) {
   io.with_stdout(add => add(text)) catch e {
     fail Failure.unfinished("the output is incomplete: {e}")
@@ -182,6 +216,7 @@ fn run(command: Command) {
       Changeover.of(comparison, period).occurrences()
     })
     :record(file, start) => print_with_switches(file, start.first_year())
+    :due(file, days) => print_due(read_schedules(file), days)
   }
 }
 

@@ -22,6 +22,7 @@ const every_command: List<Text> = [
   "plan in --from 2027-01-06",
   "dates in --from 2027-01-06",
   "record in --from 2027-01-06",
+  "due in --first 2027-01-06",
 ]
 
 // Runs a test's commands on a machine that has this text in the file `in`.
@@ -561,5 +562,150 @@ test "record's output gives the same dates, and recording it again changes nothi
     write_file("in", recorded.stdout)
     expect run_command("dates in --from {from} --years {years}") == dates
     for again in [from, later] { expect run_command("record in --from {again}") == recorded }
+  })
+}
+
+const due_header = "date,id,number,source,next_date\n"
+
+test "due lists by date and then by place in the file, with each next date" with scenarios {
+  rows = """
+    zoe,2026-10,1,31,no,6
+    bo,2026-04,3,last-friday,no,4
+    cy,2026-10,1,31,yes,
+    ann,2026-10,1,31,no,4
+    di,2027-05,1,30,no,1
+    ed,2026-11,1,27,no,1
+    """
+  with_file(switch_header + rows, () => {
+    expect run_command("due in --first 2027-02-26 --last 2027-03-31") == printed("""
+      date,id,number,source,next_date
+      2027-02-26,zoe,5,old_module,2027-03-31
+      2027-02-26,cy,5,old_module,2027-03-29
+      2027-02-26,ann,5,schedule,2027-03-31
+      2027-02-26,ed,4,schedule,2027-03-29
+      2027-03-29,cy,6,old_module,2027-04-28
+      2027-03-29,ed,5,schedule,2027-04-27
+      2027-03-31,zoe,6,schedule,2027-04-30
+      2027-03-31,ann,6,schedule,2027-04-30
+      """)
+  })
+}
+
+test "without --last, due lists one day, after any weekend move" with scenarios {
+  rows = """
+    sat,2027-01,1,6,no,1
+    fri,2027-01,1,5,no,1
+    mon,2026-02,12,8,yes,
+    sun,2026-11,3,7,no,9
+    tue,2027-01,1,9,no,1
+    """
+  with_file(switch_header + rows, () => {
+    expect run_command("due in --first 2027-02-08") == printed("""
+      date,id,number,source,next_date
+      2027-02-08,sat,2,schedule,2027-03-08
+      2027-02-08,mon,2,old_module,2028-02-08
+      2027-02-08,sun,2,old_module,2027-05-07
+      """)
+    expect run_command("due in --first 2027-02-06") == CommandResult { stdout: due_header }
+  })
+}
+
+test "due reaches the calendar's end, where there's no next date" with scenarios {
+  with_file("{switch_header}ann,0001-01,1,31,no,2\nzed,9999-11,1,15,yes,\n", () => {
+    expect run_command("due in --first 9999-11-30 --last 9999-12-31") == printed("""
+      date,id,number,source,next_date
+      9999-11-30,ann,119987,schedule,9999-12-31
+      9999-12-15,zed,2,old_module,
+      9999-12-31,ann,119988,schedule,
+      """)
+  })
+}
+
+test "due refuses the first schedule that has no switch, due or not" with scenarios {
+  rows = "ann,2026-10,1,31,no,{each(4, 6)}\nnewcomer,2028-06,1,15,no,\nbo,2026-10,1,31,no,\n"
+  with_file(switch_header + rows, () => {
+    expect run_command("due in --first 2027-01-29") == refused(
+      "newcomer has no switch_at: use record to fill it in, or if plan finds no safe switch, enter one or freeze the schedule"
+    )
+    expect Legacy.occurrences never called
+  })
+}
+
+test "due's days have to be in order, and within the calendar" with scenarios {
+  with_file("{switch_header}ann,2026-10,1,31,no,4\n", () => {
+    expect run_command("due in --first 2027-01-29 --last 2027-01-28")
+      == refused("--last is before --first (see --help)")
+    for options in ["", "--last 2027-01-29", "--first 0000-12-31", "--first 2027-02-30"] {
+      result = run_command("due in {options}")
+      expect result.exit_code == 2 and result.stdout == ""
+    }
+  })
+}
+
+test "due prints nothing if the old module fails, even for the last schedule" with scenarios {
+  with_file("{switch_header}ann,2026-10,1,31,no,4\ncy,2026-10,1,31,yes,\n", () => {
+    Legacy.occurrences.answer_next(:malformed)
+    expect run_command("due in --first 2027-01-29")
+      == CommandResult { exit_code: 3, stderr: "monthly-dates: cy: the old module didn't answer\n" }
+  })
+}
+
+// Freezes each schedule that `due` would refuse.
+fn decided(drawn: [Customer]) -> List<Schedule> {
+  schedules_of(drawn)
+    .map(schedule => Schedule { ..schedule, is_frozen: schedule.switch_at is none })
+}
+
+test "however the days are cut into runs, due lists what the model does, on date's days" (
+  drawn: [Customer; 4],
+  cuts: [DayOffset; 4],
+) with scenarios {
+  (schedules, offsets) = (decided(drawn), cuts.sorted())
+  with_file(file_of(schedules), () => {
+    var lines = ""
+    for i in 1..offsets.size {
+      if offsets[i - 1] == offsets[i] { continue }
+      result =
+        run_command("due in --first {day_at(offsets[i - 1] + 1)} --last {day_at(offsets[i])}")
+      expect result.exit_code == 0 and result.stdout.starts_with(due_header)
+      lines.add(result.stdout.trim_prefix(due_header))
+    }
+
+    first = Date.from_day_number(day_at(offsets[0]).day_number() + 1)
+    expect lines == model.due_lines(schedules, first, day_at(offsets[3]))
+    for line in lines.lines() {
+      cells = line.split(',').list()
+      expect run_command("date in {cells[1]} {cells[2]}") == printed(cells[0])
+    }
+  })
+}
+
+// Each switch has a day when it's still to come and one when it has passed.
+test "a run of due on each day lists what the model does, wherever the switch is" with scenarios {
+  first_month = each("0001-01", "2027-01", "9999-08")
+  var schedules = List<Schedule>()
+  for due_day in ["1", "29", "31", "last-monday", "last-sunday"] {
+    for (every_months, switch_at) in [(1, 1), (1, 2), (1, 3), (1, 4), (1, 5), (2, 2), (2, 3)] {
+      schedule = schedule_of(first_month, every_months, due_day)
+      schedules.push(Schedule { ..schedule, id: "c{schedules.size}", switch_at })
+    }
+
+    schedules.push(Schedule {
+      ..schedule_of(first_month, 1, due_day),
+      id: due_day,
+      is_frozen: true,
+    })
+  }
+
+  first = day("{first_month}-01")
+  last = Date.from_day_number(first.day_number() + 152)
+  with_file(file_of(schedules), () => {
+    var lines = ""
+    for date in first.through(last) {
+      lines.add(run_command("due in --first {date}").stdout.trim_prefix(due_header))
+    }
+
+    expect lines == model.due_lines(schedules, first, last)
+    expect run_command("due in --first {first} --last {last}").stdout == due_header + lines
   })
 }

@@ -42,6 +42,33 @@ pub fn old_date(schedule: Schedule, number: Int) -> Date? {
   off_weekend(due)
 }
 
+// The date that a customer gets, and where it comes from, once their schedule is decided.
+fn given_date(schedule: Schedule, number: Int) -> (Date, Text)? {
+  if schedule.switch_at is some(first) and number >= first {
+    (try new_date(schedule, number), "schedule")
+  } else {
+    (try old_date(schedule, number), "old_module")
+  }
+}
+
+// What `due` says, without its heading. It goes through every occurrence from the first.
+pub fn due_lines(schedules: [Schedule], first: Date, last: Date) -> Text {
+  var lines_by_day = Map<Int, Text>()
+  for schedule in schedules {
+    var number = 1
+    while given_date(schedule, number) is some((date, source)) and date <= last {
+      next = if given_date(schedule, number + 1) is some((after, _)) { "{after}" } else { "" }
+      line = "{date},{schedule.id},{number},{source},{next}\n"
+      lines_by_day.get_or_insert(date.day_number(), "").add(line)
+      number += 1
+    }
+  }
+
+  first.through(last)
+    .filter_map(date => lines_by_day.get(date.day_number()).map(lines => "{lines}"))
+    .join("")
+}
+
 // What the three reports say about one schedule, without their headings.
 pub data Reports { compare: Text = "", plan: Text = "", dates: Text = "" }
 
