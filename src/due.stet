@@ -23,6 +23,10 @@ pub data DueRow { date: Date, id: Text, number: Int, source: Source, next_date: 
 
 pub DueRow is csv.Csv
 
+spec fn Days.includes(self, date: Date) -> Bool {
+  if @last is some(day) { @first <= date and date <= day } else { date == @first }
+}
+
 spec fn are_in_own_months(schedule: Schedule, old_dates: [Date]) -> Bool {
   every i, date in old_dates { date.year * 12 + date.month - 1 == schedule.month_of(i + 1) }
 }
@@ -74,6 +78,26 @@ fn date_of(schedule: Schedule, old_dates: [Date], number: Number) -> Date? {
 }
 
 fn rows_from(schedule: Schedule, old_dates: [Date], days: Days) -> List<DueRow> {
+  claim never panics
+  claim every i in 1..result.size { result[i - 1].number < result[i].number }
+  claim every row in result {
+    row.id == schedule.id
+      and schedule.count_before(days.first.year_month()) < row.number
+      and row.number <= schedule.count_through(days.last_day().year_month())
+      and days.includes(row.date)
+      and date_of(schedule, old_dates, row.number) == row.date
+      and date_of(schedule, old_dates, row.number + 1) == row.next_date
+      and (row.source == :old_module) == (row.number <= old_dates.size)
+  }
+
+  claim every index in schedule.count_before(days.first.year_month())..schedule.count_through(
+    days.last_day().year_month()
+  ) {
+    if date_of(schedule, old_dates, index + 1) is some(date) and days.includes(date) {
+      result.any(row => row.number == index + 1)
+    }
+  }
+
   before = schedule.count_before(days.first.year_month())
   var rows = List<DueRow>()
   for index in before..schedule.count_through(days.last_day().year_month()) {
@@ -92,9 +116,49 @@ fn rows_from(schedule: Schedule, old_dates: [Date], days: Days) -> List<DueRow> 
   rows
 }
 
+// The date that `Schedule.date` claims to give, where `all_old` is every date of the old module's.
+spec fn agreed_date(schedule: Schedule, all_old: [Date], number: Int) -> Date? {
+  if schedule.keeps_old_date(number) { all_old.get(number - 1) } else { schedule.new_date(number) }
+}
+
+// The harm: a customer is missed, served twice, or served on a day that depends on where the runs
+// were cut. An occurrence's agreed date has no `days` in it, and decides alone whether it's listed.
+pub proof fn each_is_listed_on_its_day(schedule: Schedule, all_old: [Date], days: Days) {
+  require not schedule.needs_switch()
+  require all_old.size == schedule.count_through(last_month)
+    and are_in_own_months(schedule, all_old)
+
+  claim if rows_from(schedule, all_old[..old_count(schedule, days)], days) returns rows {
+    every i in 1..rows.size { rows[i - 1].number < rows[i].number }
+  }
+
+  claim if rows_from(schedule, all_old[..old_count(schedule, days)], days) returns rows {
+    every row in rows {
+      days.includes(row.date)
+        and agreed_date(schedule, all_old, row.number) == row.date
+        and agreed_date(schedule, all_old, row.number + 1) == row.next_date
+        and (row.source == :old_module) == schedule.keeps_old_date(row.number)
+    }
+  }
+
+  claim if rows_from(schedule, all_old[..old_count(schedule, days)], days) returns rows {
+    every index in 0..all_old.size {
+      if agreed_date(schedule, all_old, index + 1) is some(date) and days.includes(date) {
+        rows.any(row => row.number == index + 1)
+      }
+    }
+  }
+}
+
 // Returns one schedule's occurrences within these days.
 pub fn rows_of(schedule: Schedule, days: Days) -> List<DueRow> {
   proved require not schedule.needs_switch()
+
+  claim if succeeds {
+    any needed_old_dates(asked, given) returned old_dates {
+      asked == schedule and given == days and result == rows_from(schedule, old_dates, days)
+    }
+  }
 
   // The old module can be retired once every switch has passed.
   claim if has_switched(schedule, days.first) { succeeds and Legacy.occurrences never called }
@@ -104,6 +168,14 @@ pub fn rows_of(schedule: Schedule, days: Days) -> List<DueRow> {
 
 // Puts each schedule's rows into one list by date. Those on one day stay in the schedules' order.
 pub fn merge(take lists: List<List<DueRow>>) -> List<DueRow> {
+  claim is_permutation(result, (old lists).flat_map(list => list))
+  claim every i in 1..result.size { result[i - 1].date <= result[i].date }
+  claim keeps_ties(
+    result,
+    (old lists).flat_map(list => list),
+    (a, b) => a.date.day_number() < b.date.day_number(),
+  )
+
   var rows = List<DueRow>()
   for list in take lists { rows.append(list) }
   rows.sort_by_int(row => row.date.day_number())

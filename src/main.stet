@@ -149,6 +149,27 @@ fn print_with_switches(file: cli.File, period: Period) {
 
 // Prints nothing until every row is known, since half a day's list would pass for a whole one.
 fn print_due(schedules: [Schedule], days: Days) {
+  claim if schedules.any(schedule => schedule.needs_switch()) { fails and print_rows never called }
+  claim if fails { print never called or print failed _ }
+  claim if fails {
+    schedules.any(schedule => schedule.needs_switch()) or due.rows_of failed _ or print failed _
+  }
+
+  // What's printed is made from each schedule's rows for these days, once and in the file's order.
+  claim before due.merge(lists) {
+    lists.size == schedules.size and every i in 0..lists.size {
+      any due.rows_of(schedule, given) returned rows {
+        schedule == schedules[i] and given == days and rows == lists[i]
+      }
+    }
+  }
+
+  claim before print_rows(rows) {
+    any due.merge returned merged { merged == rows }
+  }
+
+  claim if succeeds { print_rows.calls.size == 1 }
+
   if schedules.first_where(schedule => schedule.needs_switch()) is some(undecided) {
     fail Failure.bad_input(
       "{undecided.id} has no switch_at: use record to fill it in, or if plan finds no safe switch, enter one or freeze the schedule"
@@ -201,6 +222,12 @@ fn run(command: Command) {
   claim before print_report(schedules, period, _) {
     command is :compare(_, asked) | :plan(_, asked) | :dates(_, asked)
       and asked == period
+      and any schedule_file.parse returned all { all == schedules }
+  }
+
+  claim before print_due(schedules, days) {
+    command is :due(_, asked)
+      and asked == days
       and any schedule_file.parse returned all { all == schedules }
   }
 
