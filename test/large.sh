@@ -33,12 +33,34 @@ cut -d, -f6 plan | paste -d, many - > agreed
 test "$("$PROGRAM" plan agreed --from 2029-01-30 | grep -c ,recorded,)" = 4500
 "$PROGRAM" dates agreed --from 2029-01-30 --years 3 | cmp - dates
 
+# record makes that same file, and has nothing to add to it later.
+"$PROGRAM" record many --from 2027-01-06 | cmp - agreed
+"$PROGRAM" record agreed --from 2029-01-30 | cmp - agreed
+
+# Three runs of due list the rows of dates, by date and then by place in the file.
+for days in '0001-01-01 2027-01-05' '2027-01-06 2027-03-29' '2027-03-30 2031-12-31'; do
+  "$PROGRAM" due agreed --first "${days% *}" --last "${days#* }" | tail -n +2
+done | cut -d, -f1-4 > due
+awk -F, -v OFS=, 'NR > 1 && $3 <= "2031-12-31" { print $3, $1, $2, $4 }' dates |
+  LC_ALL=C sort -s -t, -k1,1 | cmp - due
+
+# Stepping through each of these from its first occurrence would take about an hour.
+awk -v header=$header 'BEGIN {
+  print header ",switch_at"
+  for (i = 0; i < 20000; i++) printf "c%d,0001-01,1,31,no,119988\n", i
+}' > ancient
+test "$("$PROGRAM" due ancient --first 9999-12-31 | grep -c ,119988,schedule,)" = 20000
+
 printf '%s\nann,0001-01,1,31,no\ncy,0001-01,1,31,yes\n' $header > longest
 "$PROGRAM" dates longest --from 5000-12-01 --years 4999 > dates
 test "$(count_unbroken dates)" = 2
 grep -qx ann,119988,9999-12-31,schedule dates
 test "$("$PROGRAM" compare longest --from 5000-12-01 --years 4999 | tail -n 1)" = cy,119988,9999-12-28,9999-12-31,3
 test "$("$PROGRAM" date longest cy 119988)" = 9999-12-28
+"$PROGRAM" record longest --from 5000-12-01 > agreed
+"$PROGRAM" due agreed --first 0001-01-01 --last 9999-12-31 > due
+test "$(grep -c ,ann, due)" = 119988
+test "$(grep -c ,cy, due)" = 119988
 
 printf '%s,switch_at\nann,0001-01,1,31,no,119988\n' $header > latest
 "$PROGRAM" plan latest --from 0001-01-01 | grep -q '^ann,recorded,61,.*,119988,9999-11-29,9999-12-31$'

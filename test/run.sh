@@ -33,9 +33,15 @@ expect_text out 2027-03-29
 expect_exit 2 "$PROGRAM" date missing ann 1
 expect_text err 'no such file or folder'
 
+# The file is read just once, so it can be a pipe.
+cat in | "$PROGRAM" record /dev/stdin --from 2027-01-06 > recorded
+expect_exit 0 "$PROGRAM" due recorded --first 2027-01-29
+expect_text out 2027-01-29,ann,4,schedule,2027-02-26
+
 # Output that's lost, here because standard output is closed, mustn't pass for a whole report.
 without_output() { "$@" >&-; }
-for command in 'date in ann 6' 'dates in --from 2027-01-06'; do
+for command in 'date in ann 6' 'dates in --from 2027-01-06' 'record in --from 2027-01-06' \
+  'due recorded --first 2027-01-29'; do
   expect_exit 3 without_output "$PROGRAM" $command
   expect_text err 'the output is incomplete'
 done
