@@ -1,6 +1,6 @@
 # Monthly Dates Without Drift
 
-The old calculator, [legacy/recurring.py](legacy/recurring.py), finds each date from the previous one, so a service that's due on the 31st slips to the 28th after February and stays there. This command calculates each date directly from the original schedule. It also calls the old module, compares years of dates, and proposes where each schedule can switch over without skipping or doubling an occurrence.
+The old calculator, [legacy/recurring.py](legacy/recurring.py), finds each date from the previous one, so a service that's due on the 31st slips to the 28th after February and stays there. This command calculates each date directly from the original schedule. It also calls the old module, compares years of dates, and proposes where each schedule can switch over without skipping or doubling an occurrence. Once those switches are recorded, it lists who is due each day.
 
 ## Running it
 Build it with `stet build`, which needs Python 3.11 or later and a C compiler. That writes tmp/main, and the folder tmp/main.foreign that has to stay beside it.
@@ -52,19 +52,35 @@ Ids are compared exactly and printed unchanged, so a spreadsheet that opens a re
 
 ## The routine
 1. Run `plan`, as above.
-2. Record its switches, by copying each `switch_at` into a column with just that heading. You can choose another number, such as an earlier one. The program never writes the file.
+2. Run `record` with the same `--from`. It prints your file with those switches filled in. Save that under another name, and let it replace your file if the command succeeded.
 
+       $ tmp/main record schedules.csv --from 2027-01-06 > new.csv && mv new.csv schedules.csv
+       $ cat schedules.csv
        id,first_month,every_months,day,frozen,switch_at
        ann,2026-10,1,31,no,4
        bo,2026-04,3,last-friday,no,4
        cy,2026-10,1,31,yes,
 
-3. Use `dates`, or `date`. In both, occurrences before `switch_at` now have their old dates and the rest have their new ones, whatever `--from` and `--years` are.
+   **Never send the output straight onto its own file.** `record schedules.csv … > schedules.csv` empties that file, because the shell does so before the program can read it. The program itself never writes the file.
 
-       $ tmp/main dates schedules.csv --from 2027-03-30 | grep ann,6,
-       ann,6,2027-03-31,schedule
-       $ tmp/main date schedules.csv ann 3
-       2026-12-30
+3. Run `due` each day, or add `--last` for a stretch of days with both ends included.
+
+       $ tmp/main due schedules.csv --first 2027-01-25 --last 2027-01-31
+       date,id,number,source,next_date
+       2027-01-29,ann,4,schedule,2027-02-26
+       2027-01-29,bo,4,schedule,2027-04-30
+       2027-01-29,cy,4,old_module,2027-02-26
+
+`record` fills in only empty `switch_at` cells, and adds that column last if it's missing. All else comes out byte for byte. Frozen schedules get no switch, and nor do those with no safe one. You can also enter a number by hand, such as an earlier one. Run `record` again whenever you add a customer.
+
+`due` lists by date, and then by place in the file. `next_date` is that customer's following date, and is empty if that's after the year 9999. It never proposes a switch, so it refuses a file in which any schedule is neither frozen nor has one recorded. It doesn't consult the old module for a schedule whose switch has its new date on or before `--first`. It holds the whole list in memory, which takes about 150 MB for a million rows.
+
+In `due`, `dates` and `date`, occurrences before a recorded `switch_at` have their old dates and the rest have their new ones, whatever days you ask about.
+
+    $ tmp/main dates schedules.csv --from 2027-03-30 | grep ann,6,
+    ann,6,2027-03-31,schedule
+    $ tmp/main date schedules.csv ann 3
+    2026-12-30
 
 **Entering or changing a switch that has already passed rewrites history.** The program can't know when a number was written, so it takes it as given. It may then show past occurrences on days when they weren't served, and skip or double one that's near. Removing a switch can do the same. So record each switch before it comes, and leave it alone afterward.
 
@@ -76,10 +92,10 @@ Ids are compared exactly and printed unchanged, so a spreadsheet that opens a re
     bo,recorded,24,23,7,4,2026-10-26,2027-01-29
     cy,frozen,66,51,3,,,
 
-The column is optional, and an empty cell records nothing. The whole file is refused if a `switch_at` isn't a whole number of at least 1, if that occurrence is after the year 9999, or if the schedule is frozen, since freezing it would undo its switch.
+The column is optional, and an empty cell records nothing. The whole file is refused if a `switch_at` isn't a whole number of at least 1, if that occurrence is after the year 9999, or if the schedule is frozen, since freezing it would undo its switch. It's also refused if a heading is nearly `switch_at`, such as `Switch At` or `switchat`, since that column would be ignored.
 
 ## Exit codes
-It exits with 2 for a mistake in the command line or the file, before it prints any report. It exits with 3 if the old module fails or a result can't be written, and the output is then incomplete. If the reader of its output goes away, as with `| head`, it ends quietly with 141.
+It exits with 2 for a mistake in the command line or the file, before it prints any report. It exits with 3 if the old module fails or a result can't be written, and the output is then incomplete. `record` and `due` work out their whole answer first, so they print nothing if the old module fails. If the reader of its output goes away, as with `| head`, it ends quietly with 141.
 
 ## How sure it is
 **Proved,** for every schedule and any answer from the old module that passes the check below:
@@ -87,7 +103,7 @@ It exits with 2 for a mistake in the command line or the file, before it prints 
 - The old dates behind every report are the old module's own answer, unchanged, for that schedule's first due day and interval.
 - What `date` prints is for the id and the number that were asked for. It's that occurrence's old date if the schedule is frozen or it comes before a recorded switch, and its new date otherwise.
 - The schedules are just the rows that the CSV library read. None is dropped, and only a repeated id refuses them after that.
-- Each report is started with all of those schedules, and with the command's `--from` and `--years`. Each switch is proposed for that same period.
+- Each of the three reports is started with all of those schedules, and with the command's `--from` and `--years`. Each switch is proposed for that same period.
 - A report that finishes has compared each schedule once, in order, from its first occurrence to the end of the period's last month. It always reaches the first occurrence after `--from`'s month, if there's one by 9999.
 - In the list that `dates` prints from, each number from 1 on appears exactly once, and the dates rise. Those before the switch are the old ones, and the rest are the new ones.
 - Under a recorded switch, that list chooses between an occurrence's old date and its new one just as `date` does, whatever `--from` and `--years` are. So each has one date, if the old module gives the same dates each time and when it's asked for more.
@@ -96,16 +112,24 @@ It exits with 2 for a mistake in the command line or the file, before it prints 
 - A schedule that isn't frozen and has no recorded switch is given one if its first year has a safe occurrence. The switch is the safe one there that moves by the fewest days, and the earliest of those.
 - There is such a switch if the old dates stay in their own months and an occurrence is left after `--from`'s month. `--years` doesn't change it, if the old module gives the same dates when it's asked for more.
 - A row of `compare` has that occurrence's two dates and the days between them. A row of `plan` has the same switch, and the same dates on either side of it, as the list for `dates`, and its figures sum up the rows of `compare`. A recorded switch past the end of that list has the two dates that `date` gives.
+- `record` hands on every schedule that it read, in order and unchanged, except that one that isn't frozen and has no switch may gain one.
+- A schedule with no safe switch doesn't get one from a later `--from`, if the old dates stay in their own months and the old module gives the same dates again.
+- `due` lists an occurrence once if its date is within the days asked for, and otherwise not at all, so it doesn't matter how the days are cut into runs. That date and `next_date` are chosen between old and new just as `date` does. This assumes that the old module keeps each date in its own month, and gives the same dates each time and when it's asked for more.
+- `due`'s list has the rows of every schedule, by date and then by place in the file. It refuses a file with a schedule that isn't frozen and has no switch, and doesn't call the old module for one whose switch has come by `--first`.
+- If `record` or `due` fails, it has printed nothing, unless the printing itself failed.
 - No index in the program's own Stet code is out of range, and no arithmetic there overflows.
 
-**Where the proofs stop:** they begin with the file's text and the command, once those have been read and passed on. The CSV library's reading of that text isn't part of them. For the three reports they end with the rows, before those are written as CSV. They don't see into the Python.
+**Where the proofs stop:** they begin with the file's text and the command, once those have been read and passed on. The CSV library's reading of that text isn't part of them. For the three reports and `due` they end with the rows, before those are written as CSV. They don't see into the Python.
 
-**Checked on every call:** the old module gives as many dates as it was asked for, in rising order, and any that's used before a recorded switch is earlier than the switch's new date. No two schedules share an id, and no id begins or ends with a blank character. A `switch_at` is an occurrence by 9999 of a schedule that isn't frozen.
+**Checked on every call:** the old module gives as many dates as it was asked for, in rising order, and any that's used before a recorded switch is earlier than the switch's new date. No two schedules share an id, and no id begins or ends with a blank character. A `switch_at` is an occurrence by 9999 of a schedule that isn't frozen. Each old date that `due` is given is in its own month. What `record` is about to print is read back, and has to hold just the schedules and switches that it meant to write.
 
 **Only tested:**
 - The Python: that it drifts as it always has, keeps each date in its own month, gives the same dates when it's asked for more, and moves a weekend as the new dates do. So it's only tested that an *old* date is never on a weekend.
 - Reading the command line and the file, including which day a name such as `last-friday` stands for, and passing on what was read.
 - That a line break in a cell is found, so that every customer's line is read as a schedule or the file is refused.
+- That a heading that's nearly `switch_at` is found.
+- That `record` fills in each of `plan`'s switches and keeps every other byte, and so that `dates` prints the same from its output, and a second `record` changes nothing.
+- That `due` takes no longer for a schedule that began long ago.
 - That each command prints its own report's rows, all of them, as CSV, and the exit codes.
 
-The tests compare the real Python, and the rows that the three reports print, with a slow, plain model in [src/model.tests](src/model.tests).
+The tests compare the real Python, and the rows that the three reports, `record` and `due` print, with a slow, plain model in [src/model.tests](src/model.tests).
