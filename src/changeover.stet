@@ -234,7 +234,6 @@ pub proof fn waiting_finds_no_switch(a: Comparison, b: Comparison, earlier: Peri
     nobody_is_left_behind(a, earlier)
   }
 
-  prove a.size() == b.size()
   prove every i in 0..b.size() {
     if is_candidate(b, later.from, i) { is_candidate(a, earlier.from, i) }
   }
