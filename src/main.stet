@@ -122,6 +122,7 @@ fn with_proposed_switch(schedule: Schedule, period: Period) -> Schedule {
 // Prints nothing until every switch is known, since half a file would pass for a whole one.
 fn print_with_switches(file: cli.File, period: Period) {
   claim if fails { print never called or print failed _ }
+  claim never uses Stdout except [print]
   claim if succeeds {
     any schedule_file.with_switches returned filled { io.printed() == filled.bytes }
   }
@@ -151,6 +152,7 @@ fn print_with_switches(file: cli.File, period: Period) {
 fn print_due(schedules: [Schedule], days: Days) {
   claim if schedules.any(schedule => schedule.needs_switch()) { fails and print_rows never called }
   claim if fails { print never called or print failed _ }
+  claim never uses Stdout except [print]
   claim if fails {
     schedules.any(schedule => schedule.needs_switch()) or due.rows_of failed _ or print failed _
   }
