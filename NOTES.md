@@ -1,12 +1,12 @@
 # Notes
 
 ## Open questions
-- **Should `due` accept a schedule that has no safe switch?** `record` gives it none, and `due` refuses it, as the ticket says, so running `record` again doesn't help. It has to be frozen, or given a `switch_at` by hand. With today's old module, that's only a schedule with no occurrence between the end of `--from`'s month and the end of 9999. The refusal says what to do.
+None.
 
 ## Rules that must always hold
 1. My date comes from my original schedule. A short month or a weekend never shifts a later one.
 2. I'm never due on a weekend, and I'm moved off it just as I was before.
-3. Across the changeover, each of my occurrence numbers appears exactly once, and the dates stay in order.
+3. Across the changeover, each of my occurrence numbers appears exactly once, until any end, and the dates stay in order.
 4. A proposed switch never gives a second date to an occurrence that I've already had, and never moves one that I'm waiting for into the past. A recorded switch is the owner's word, and is taken as given.
 5. If my schedule is frozen, I keep my old dates.
 6. Every customer's line in the file is read as a schedule, or the file is refused.
@@ -16,9 +16,15 @@
 10. `record` loses no customer, and changes nothing but empty or missing `switch_at` cells.
 11. Running `record` on its own output, with that `--from` or a later one, changes nothing.
 12. If `record` or `due` refuses, or the old module fails, it prints nothing on standard output.
+13. `date`, `dates` and `due` never give me a date after my `ends_on`, even as a `next_date`.
+14. If my schedule is frozen or has a recorded switch, entering an end neither changes nor removes any date on or before that day.
+15. If my schedule has no end, my answers are the same as in a file with no `ends_on` column.
 
 ## Other rules
 - With no recorded switch, `date` gives the new date unless the schedule is frozen.
+- An end is compared with the date that the command would give, after any weekend move. So until a switch is recorded, `date` and `dates` can differ on whether the occurrence in the end's own month is left.
+- An end plays no part in choosing a switch, so a switch can move an occurrence to either side of it.
+- `date` names `ends_on` for any occurrence after the end, even one that's after the year 9999.
 - A proposed switch is the one that moves least, even if the schedule drifts for another year meanwhile.
 - Ids are compared exactly and printed unchanged. Those that differ in case, in how an accent is encoded or in a blank inside them are different customers.
 - The old module steps from the previous date as it was before its weekend move.
@@ -28,20 +34,21 @@
 - A report, and the year that's searched for a switch, run to the end of their last month. Both always reach the first occurrence after `--from`'s month, however far off that is.
 - `--years` never changes the proposed switch.
 - A schedule with no safe switch has the action `no_safe_switch` and keeps its old dates. That isn't an error.
+- `due` refuses any schedule that's neither frozen nor has a recorded switch, even one that has ended or has no safe switch.
 - If the old module ever gives an occurrence before a recorded switch a date on or after the switch's new one, the command stops with 3, to keep rule 3. Today's module never does.
-- `due` asks the old module only about a schedule that has an old date in one of the months that it lists. If an old date were ever outside its own month, `due` would stop with 3, to keep rule 9. Today's module never gives one.
+- `due` asks the old module only about a schedule that has an old date in one of the months that it lists, up to the month of that schedule's end. If an old date were ever outside its own month, `due` would stop with 3, to keep rule 9. Today's module never gives one.
 - `record` asks the old module only about a schedule that isn't frozen and has no recorded switch.
 - `record` adds a missing `switch_at` column even if nobody gets a switch. A cell of only spaces or tabs, in quotes or not, is empty.
 - `compare` and `plan` show a frozen schedule's differences too, to say what unfreezing would change.
 - The old module starts from the schedule's first due day, so a 31st that begins in April has already slipped to the 30th.
 - `last-saturday` and `last-sunday` move off the weekend like any other date.
-- Every column and cell of the schedule file is required, apart from `switch_at`. Other columns are ignored, but no heading may appear twice. One bad row refuses the whole file, and an empty row is skipped.
-- A heading that isn't `switch_at`, but reads `switchat` once A to Z are lowered and its spaces, hyphens and underscores are dropped, refuses the file, even if the real column is there too. Only a line break, or a heading row that isn't CSV, is reported ahead of it.
+- Every column and cell of the schedule file is required, apart from `switch_at` and `ends_on`. Other columns are ignored, but no heading may appear twice. One bad row refuses the whole file, and an empty row is skipped.
+- A heading that isn't `switch_at` or `ends_on`, but reads `switchat` or `endson` once A to Z are lowered and its spaces, hyphens and underscores are dropped, refuses the file, even if the real column is there too. Only a line break, or a heading row that isn't CSV, is reported ahead of it.
 - Spaces and tabs around a cell are ignored, except outside a quoted cell's quotes, where they're refused.
 - An id that begins or ends with any other blank character, such as a no-break space or a zero-width space, is refused.
 - A CR with no LF after it counts as a line break in its cell, and so does a line that ends inside a quote that's never closed. The first such cell is reported, ahead of any other mistake in the file.
 - `frozen` is yes or no, and also takes y/n, true/false, t/f, on/off and 1/0, in any case.
-- `every_months` and `switch_at` may be written as a spreadsheet writes a whole number, such as 4.0.
+- `every_months` and `switch_at` may be written as a spreadsheet writes a whole number, such as 4.0. But `ends_on` is only YYYY-MM-DD, and is refused with a time after it, even midnight.
 - Dates run from the year 1 to the year 9999. A `--from` before the year 1 is refused, and so is one that `--years` takes past 9999. For `record`, that's any day in 9999.
 - If an option is given twice, the last one counts.
 - Two exit codes are the runtime's: 2 if the folder main.foreign is missing, and 101 if the text of `--help` can't be written.
