@@ -1,6 +1,6 @@
 import time { Date }
 import ./days { DueDay }
-import ./schedule { Schedule }
+import ./schedule { End, Schedule }
 
 pub fn day(text: Str) -> Date { Date.parse(text) else panic("{text} isn't a date") }
 
@@ -16,4 +16,8 @@ pub fn schedule_of(first_month: Str, every_months: Int, due_day: Str) -> Schedul
     day: DueDay.read(due_day) else panic("{due_day} isn't a due day"),
     is_frozen: false,
   }
+}
+
+pub fn with_end(schedule: Schedule, last_day: Str) -> Schedule {
+  Schedule { ..schedule, ends_on: End { day: day(last_day) } }
 }

@@ -10,6 +10,7 @@ import ./model
 
 const header = "id,first_month,every_months,day,frozen\n"
 const switch_header = "id,first_month,every_months,day,frozen,switch_at\n"
+const end_header = "id,first_month,every_months,day,frozen,switch_at,ends_on\n"
 const customers = """
   ann,2026-10,1,31,no
   bo,2026-04,3,last-friday,no
@@ -114,6 +115,20 @@ test "every command refuses a heading that's nearly switch_at" with scenarios {
     for command in every_command {
       expect run_command(command)
         == refused(`in: the heading "Switch At" has to be spelled switch_at`)
+    }
+  })
+}
+
+test "every command refuses a file with an ends_on that isn't a day" with scenarios {
+  text = """
+    id,first_month,every_months,day,frozen,ends_on
+    ann,2026-10,1,31,no,
+    bo,2026-10,1,15,no,2027-02-30
+    """
+  with_file(text, () => {
+    for command in every_command {
+      expect run_command(command)
+        == refused("in: ends_on: must be a day as YYYY-MM-DD, in the years 1 to 9999, on line 3")
     }
   })
 }
@@ -515,6 +530,47 @@ test "record replaces a whole empty cell, and leaves the others as written" with
       , ,cy,2026-10,1,31,yes
       ,11,ed,2026-10,1,31,no
       """)
+  })
+}
+
+const undecided_with_ends = """
+  ann,2026-10,1,31,no,,2027-04-30
+  bo,2026-09,1,10,no,,2026-11-20
+  cy,2027-03,1,1,no,,2027-02-01
+  di,2026-11,6,30,no,,
+  """
+
+test "plan and record give a schedule a switch, even after its end" with scenarios {
+  with_file("{end_header}{undecided_with_ends}\n", () => {
+    expect run_command("plan in --from 2027-01-06 --years 1") == printed("""
+      id,action,compared,differing,max_shift_days,switch_at,last_old_date,first_new_date
+      ann,switch,16,12,3,4,2026-12-30,2027-01-29
+      bo,switch,17,0,0,5,2026-12-10,2027-01-11
+      cy,switch,11,0,0,1,,2027-03-01
+      di,switch,3,0,0,2,2026-11-30,2027-05-31
+      """)
+    expect run_command("record in --from 2027-01-06") == printed("""
+      id,first_month,every_months,day,frozen,switch_at,ends_on
+      ann,2026-10,1,31,no,4,2027-04-30
+      bo,2026-09,1,10,no,5,2026-11-20
+      cy,2027-03,1,1,no,1,2027-02-01
+      di,2026-11,6,30,no,2,
+      """)
+  })
+}
+
+test "plan shows the dates beside a switch that's past both the report and the end" with scenarios {
+  with_file("{end_header}ed,2026-10,1,31,no,32,2026-12-31", () => {
+    expect run_command("plan in --from 2027-03-30 --years 1").stdout.lines()[1]
+      == "ed,recorded,18,14,3,32,2029-04-30,2029-05-31"
+  })
+}
+
+test "record leaves an ends_on cell as it's written" with scenarios {
+  row = "ann,2026-10,1,31,no,{each(" 2027-04-30\t", `"2027-04-30"`, `""`, " ")}"
+  with_file("{header.trim()}, ends_on\n{row}\n", () => {
+    expect run_command("record in --from 2027-01-06")
+      == printed("{header.trim()}, ends_on,switch_at\n{row},4")
   })
 }
 

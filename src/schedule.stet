@@ -18,6 +18,20 @@ pub type FirstMonth = YearMonth where it.year >= 1, "can't be before 0001-01"
 // Occurrences are numbered from 1.
 pub type Number = Int where it >= 1
 
+// The last day on which a customer may be due. The CSV library would let a plain Date have a time.
+pub data End { day: Date } where day.year >= 1
+
+pub End is Shown, FromText {
+  misfit = "must be a day as YYYY-MM-DD, in the years 1 to 9999"
+
+  fn text(self) -> Text { "{@day}" }
+
+  fn read(text: Str) -> End? {
+    day = try Date.parse(text)
+    if day.year >= 1 { End { day } } else { none }
+  }
+}
+
 pub data Schedule {
   id: Id,
   first_month: FirstMonth,
@@ -25,6 +39,7 @@ pub data Schedule {
   day: DueDay,
   is_frozen: Bool,
   switch_at: Number? = none,  // The first occurrence that has its new date, if that's been agreed.
+  ends_on: End? = none,
 }
   where not is_frozen or switch_at is none, "a frozen schedule can't have a switch_at",
     switch_at is not some(number)

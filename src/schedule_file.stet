@@ -3,6 +3,7 @@ import csv
 import ./schedule { Schedule }
 
 const switch_heading = "switch_at"
+const end_heading = "ends_on"
 
 // What's ignored around a cell.
 const padding = ascii_set(" \t")
@@ -73,7 +74,8 @@ spec fn has_distinct_ids(schedules: [Schedule]) -> Bool {
   }
 }
 
-// Only switch_at is optional, so that a misspelled heading or an empty cell can't unfreeze anyone.
+// Only switch_at and ends_on are optional, so that a misspelled heading or an empty cell can't
+// unfreeze anyone.
 pub fn parse(text: Str) -> List<Schedule> {
   // A row that was pasted twice would double all of that customer's occurrences.
   claim if succeeds { has_distinct_ids(result) }
@@ -97,7 +99,7 @@ pub fn parse(text: Str) -> List<Schedule> {
 
   refuse_line_breaks(text)
   refuse_near_misses(text)
-  options = csv.RecordOptions { allow_missing: [switch_heading], trim_cells: true }
+  options = csv.RecordOptions { allow_missing: [switch_heading, end_heading], trim_cells: true }
   schedules = csv.decode<Schedule>(text, ',', options)
   var ids = Set<Text>()
   for at, schedule in schedules {

@@ -1,7 +1,8 @@
-import ./helpers { schedule_of }
+import ./helpers { schedule_of, with_end }
 
 const header = "id,first_month,every_months,day,frozen\n"
 const switch_header = "id,first_month,every_months,day,frozen,switch_at\n"
+const end_header = "id,first_month,every_months,day,frozen,ends_on\n"
 
 fn refusal(text: Str) -> Text {
   _ = parse(text) catch e { return "{e}" }
@@ -95,6 +96,33 @@ test "switch_at can be the calendar's last occurrence, and no later" {
   expect parse("{start}{last}")[0].switch_at == last
   expect refusal("{start}{each(last + 1, Int.max_value())}")
     == "switch_at is an occurrence after the year 9999, on line 2"
+}
+
+test "ends_on is read, even before the first occurrence, and an empty cell is no end" {
+  (start, ann) = ("{end_header}ann,2025-01,1,31,no,", schedule_of("2025-01", 1, "31"))
+  end = each("2028-02-29", "0001-01-01", "9999-12-31")
+  expect parse(start + each("{end}", " {end}\t", "\"{end}\"")) == [with_end(ann, end)]
+  expect parse(start + each("", " ", "\"\"")) == [ann]
+}
+
+test "ends_on has to be just a day, as YYYY-MM-DD in the years 1 to 9999" {
+  cell = each(
+    "2027-02-29",
+    "0000-12-31",
+    "10000-01-01",
+    "2027-03",
+    "2027-3-1",
+    "20270331",
+    "31/03/2027",
+    "+027-03-31",
+    "2027-03-31 00:00:00",
+    "2027-03-31T00:00:00",
+    "2027-03-31\u{a0}",
+    "\u{a0}",
+    "none",
+  )
+  expect refusal("{end_header}ann,2025-01,1,31,no,{cell}")
+    == "ends_on: must be a day as YYYY-MM-DD, in the years 1 to 9999, on line 2"
 }
 
 test "a misspelled heading is refused" {
