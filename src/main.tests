@@ -119,6 +119,14 @@ test "every command refuses a heading that's nearly switch_at" with scenarios {
   })
 }
 
+test "every command refuses a heading that's nearly ends_on" with scenarios {
+  with_file("{switch_header.trim()},Ends On\nann,2026-10,1,31,no,4,2026-12-31\n", () => {
+    for command in every_command {
+      expect run_command(command) == refused(`in: the heading "Ends On" has to be spelled ends_on`)
+    }
+  })
+}
+
 test "every command refuses a file with an ends_on that isn't a day" with scenarios {
   text = """
     id,first_month,every_months,day,frozen,ends_on

@@ -3,7 +3,7 @@ import csv
 import ./schedule { Schedule }
 
 const switch_heading = "switch_at"
-const end_heading = "ends_on"
+const optional_headings: [Str] = [switch_heading, "ends_on"]
 
 // What's ignored around a cell.
 const padding = ascii_set(" \t")
@@ -23,12 +23,10 @@ LineBreakInCell is Shown {
   }
 }
 
-pub data NearMiss { heading: Text }
+pub data NearMiss { heading: Text, meant: Text }
 
 NearMiss is Shown {
-  fn text(self) -> Text {
-    "the heading \"{@heading}\" has to be spelled {switch_heading}"
-  }
+  fn text(self) -> Text { "the heading \"{@heading}\" has to be spelled {@meant}" }
 }
 
 fn leaves_quote_open(line: Str) -> Bool {
@@ -56,15 +54,18 @@ fn headings(text: Str) -> List<Text> {
   reader.row.map(cell => "{cell.trim_chars(padding)}")
 }
 
-fn is_near_miss(heading: Str) -> Bool {
-  letters = heading.lower_ascii().replace(" ", "").replace("-", "").replace("_", "")
-  letters == "switchat" and heading != switch_heading
+fn letters_of(heading: Str) -> Text {
+  heading.lower_ascii().replace(" ", "").replace("-", "").replace("_", "")
 }
 
-// Such a column would be ignored like any other, and the switches in it with it.
+// Such a column would be ignored like any other, and the switches or ends in it with it.
 fn refuse_near_misses(text: Str) {
   for heading in headings(text) {
-    if is_near_miss(heading) { fail NearMiss { heading } }
+    for meant in optional_headings {
+      if heading != meant and letters_of(heading) == letters_of(meant) {
+        fail NearMiss { heading, meant }
+      }
+    }
   }
 }
 
@@ -99,7 +100,7 @@ pub fn parse(text: Str) -> List<Schedule> {
 
   refuse_line_breaks(text)
   refuse_near_misses(text)
-  options = csv.RecordOptions { allow_missing: [switch_heading, end_heading], trim_cells: true }
+  options = csv.RecordOptions { allow_missing: optional_headings, trim_cells: true }
   schedules = csv.decode<Schedule>(text, ',', options)
   var ids = Set<Text>()
   for at, schedule in schedules {

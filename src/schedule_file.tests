@@ -134,7 +134,27 @@ test "a heading that's nearly switch_at is refused, even beside the real one or 
   cell = each("{heading}", " \t{heading}\t ", "\" {heading}\"")
   others = header.trim()
   line = each("{others},{cell}", "{cell},{others},switch_at", "{others},{cell},{cell}")
-  expect parse("{each("", "\u{feff}", "\r\n")}{line}\n") fails NearMiss { heading }
+  expect parse("{each("", "\u{feff}", "\r\n")}{line}\n") fails NearMiss {
+    heading,
+    meant: "switch_at",
+  }
+}
+
+test "a heading that's nearly ends_on is refused in the same way" {
+  heading = each("Ends On", "ENDS_ON", "endson", "ends-on", "ends__on", "_e n-ds_on-")
+  cell = each("{heading}", " \t{heading}\t ", "\" {heading}\"")
+  others = header.trim()
+  line = each("{others},{cell}", "{cell},{others},ends_on", "{others},{cell},{cell}")
+  expect parse("{each("", "\u{feff}", "\r\n")}{line}\n") fails NearMiss {
+    heading,
+    meant: "ends_on",
+  }
+}
+
+test "a heading that's further from ends_on is an ignored column" {
+  heading = each("ends", "end_on", "ends_on2", "ends.on", "ends\ton")
+  expect parse("{header.trim()},{heading}\nann,2025-01,1,31,no,2027-03-31")
+    == [schedule_of("2025-01", 1, "31")]
 }
 
 test "any other heading is an ignored column, and a near miss in a row is only a cell" {
