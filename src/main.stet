@@ -60,7 +60,11 @@ fn print_date(schedules: [Schedule], id: Str, number: Number) {
   schedule = schedules.first_where(candidate => candidate.id == id)
     else fail Failure.bad_input("no schedule has the id {id}")
   answer = schedule.date(number) catch e { fail Failure.unfinished("{id}: {e}") }
-  date = answer else fail Failure.bad_input("{id}: occurrence {number} is after the year 9999")
+  date = schedule.unless_ended(answer) else {
+    limit = if schedule.ends_on is some(end) { "ends_on, which is {end}" } else { "the year 9999" }
+    fail Failure.bad_input("{id}: occurrence {number} is after {limit}")
+  }
+
   print("{date}\n")
 }
 

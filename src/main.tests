@@ -58,6 +58,44 @@ test "date refuses an occurrence that doesn't exist" with scenarios {
   })
 }
 
+const decided_with_ends = """
+  ann,2026-10,1,31,no,4,2027-03-31
+  bo,2026-10,1,15,no,4,2027-03-14
+  cy,2026-10,1,31,yes,,2027-02-28
+  di,2026-10,3,last-friday,no,2,
+  """
+
+test "date gives an occurrence on the last day, and refuses any later one" with scenarios {
+  with_file(end_header + decided_with_ends, () => {
+    expect run_command("date in ann 6") == printed("2027-03-31")
+    expect run_command("date in bo 6")
+      == refused("bo: occurrence 6 is after ends_on, which is 2027-03-14")
+    for number in [6, Int.max_value()] {
+      expect run_command("date in cy {number}")
+        == refused("cy: occurrence {number} is after ends_on, which is 2027-02-28")
+    }
+  })
+}
+
+// A weekend moves the first two forward and back. The rest have the old date March 29, and the new
+// date March 31.
+test "an end is compared with the date that the customer gets" with scenarios {
+  (cells, number, day_before, date) = each(
+    ("6,no,1", 5, "2027-02-07", "2027-02-08"),
+    ("31,no,1", 4, "2027-01-28", "2027-01-29"),
+    ("31,yes,", 6, "2027-03-28", "2027-03-29"),
+    ("31,no,7", 6, "2027-03-28", "2027-03-29"),
+    ("31,no,6", 6, "2027-03-30", "2027-03-31"),
+    ("31,no,", 6, "2027-03-30", "2027-03-31"),
+  )
+  rows = "ann,2026-10,1,{cells},{date}\nbo,2026-10,1,{cells},{day_before}"
+  with_file(end_header + rows, () => {
+    expect run_command("date in ann {number}") == printed(date)
+    expect run_command("date in bo {number}")
+      == refused("bo: occurrence {number} is after ends_on, which is {day_before}")
+  })
+}
+
 test "if the old module fails, date has no answer for a frozen schedule" with scenarios {
   with_rows(customers, () => {
     Legacy.occurrences.answer_next(:malformed)

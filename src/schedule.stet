@@ -148,8 +148,14 @@ pub fn Schedule.is_past_switch(self, old_date: Date) -> Bool {
   @switch_at is some(first) and @new_date(first) is some(new_date) and old_date >= new_date
 }
 
+// Returns the date, unless it's after the schedule's end.
+pub fn Schedule.unless_ended(self, date: Date?) -> Date? {
+  if @ends_on is some(end) and date is some(day) and day > end.day { none } else { date }
+}
+
 // Returns the date that a customer gets. It's the old module's if the schedule is frozen, or before
-// a recorded switch. With no switch recorded, the changeover is taken to be behind them.
+// a recorded switch. With no switch recorded, the changeover is taken to be behind them. It ignores
+// any end, since `plan` shows the dates beside a switch even after that.
 pub fn Schedule.date(self, number: Int) -> Date? {
   claim if not @keeps_old_date(number) { succeeds and result == @new_date(number) }
   claim if succeeds { (result is none) == (@new_date(number) is none) }
