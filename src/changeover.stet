@@ -245,7 +245,7 @@ pub data Occurrence { id: Text, number: Int, date: Date, source: Source }
 
 pub Occurrence is csv.Csv
 
-// Returns the dates that the customer gets, before the changeover and after it.
+// Returns the dates that the customer gets, before the changeover and after it, ignoring any end.
 pub fn Changeover.occurrences(self) -> List<Occurrence> {
   claim never panics
 

@@ -246,7 +246,7 @@ fn run(command: Command) {
       [reports.plan_row(Changeover.of(comparison, period))]
     })
     :dates(file, period) => print_report(read_schedules(file), period, comparison => {
-      Changeover.of(comparison, period).occurrences()
+      reports.date_rows(Changeover.of(comparison, period))
     })
     :record(file, start) => print_with_switches(file, start.first_year())
     :due(file, days) => print_due(read_schedules(file), days)

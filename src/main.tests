@@ -586,6 +586,27 @@ const undecided_with_ends = """
   di,2026-11,6,30,no,,
   """
 
+test "dates stops at each end, which may leave no occurrence at all" with scenarios {
+  with_file(end_header + undecided_with_ends, () => {
+    expect run_command("dates in --from 2027-01-06 --years 1") == printed("""
+      id,number,date,source
+      ann,1,2026-10-30,old_module
+      ann,2,2026-11-30,old_module
+      ann,3,2026-12-30,old_module
+      ann,4,2027-01-29,schedule
+      ann,5,2027-02-26,schedule
+      ann,6,2027-03-31,schedule
+      ann,7,2027-04-30,schedule
+      bo,1,2026-09-10,old_module
+      bo,2,2026-10-12,old_module
+      bo,3,2026-11-10,old_module
+      di,1,2026-11-30,old_module
+      di,2,2027-05-31,schedule
+      di,3,2027-11-30,schedule
+      """)
+  })
+}
+
 test "plan and record give a schedule a switch, even after its end" with scenarios {
   with_file("{end_header}{undecided_with_ends}\n", () => {
     expect run_command("plan in --from 2027-01-06 --years 1") == printed("""

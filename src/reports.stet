@@ -29,6 +29,13 @@ pub fn comparison_rows(comparison: Comparison) -> List<ComparisonRow> {
   })
 }
 
+// The rows of `dates`, which is the only one of these reports that stops at a schedule's end.
+pub fn date_rows(changeover: Changeover) -> List<Occurrence> {
+  var rows = changeover.occurrences()
+  rows.retain(row => changeover.comparison.schedule.unless_ended(row.date) is not none)
+  rows
+}
+
 // The last three fields are empty unless the schedule switches.
 pub data PlanRow {
   id: Text,
@@ -43,7 +50,7 @@ pub data PlanRow {
 
 pub PlanRow is csv.Csv
 
-// Whether a row of `plan` tells the truth about that schedule's rows of `dates`.
+// Whether a row of `plan` tells the truth about the rows of `dates`, as they'd be with no end.
 spec fn PlanRow.describes(self, listed: [Occurrence]) -> Bool {
   @compared == listed.size and listed.all(row => row.id == @id) and match @switch_at {
     some(number) => number >= 1
