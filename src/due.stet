@@ -35,7 +35,18 @@ spec fn has_switched(schedule: Schedule, day: Date) -> Bool {
   schedule.switch_at is some(number) and schedule.new_date(number) is some(date) and date <= day
 }
 
-// How many dates the old module has to give: none if no old date is in the months of these days,
+// Counts the occurrences up to the last month of these days, or of the schedule if it ends sooner.
+fn last_number(schedule: Schedule, days: Days) -> Size {
+  last_day = if schedule.ends_on is some(end) {
+    min(days.last_day(), end.day)
+  } else {
+    days.last_day()
+  }
+
+  schedule.count_through(last_day.year_month())
+}
+
+// How many dates the old module has to give: none if no old date is in the months that are listed,
 // and otherwise one more than those months have, if that one is old too, to be the next date.
 fn old_count(schedule: Schedule, days: Days) -> Size {
   claim if has_switched(schedule, days.first) { result == 0 }
@@ -46,7 +57,7 @@ fn old_count(schedule: Schedule, days: Days) -> Size {
     schedule.count_through(last_month)
   }
 
-  through = schedule.count_through(days.last_day().year_month())
+  through = last_number(schedule, days)
   if min(before_switch, through) <= schedule.count_before(days.first.year_month()) { return 0 }
   min(before_switch, through + 1)
 }
@@ -74,7 +85,8 @@ fn needed_old_dates(schedule: Schedule, days: Days) -> List<Date> {
 }
 
 fn date_of(schedule: Schedule, old_dates: [Date], number: Number) -> Date? {
-  if number <= old_dates.size { old_dates[number - 1] } else { schedule.new_date(number) }
+  date = if number <= old_dates.size { old_dates[number - 1] } else { schedule.new_date(number) }
+  schedule.unless_ended(date)
 }
 
 fn rows_from(schedule: Schedule, old_dates: [Date], days: Days) -> List<DueRow> {
@@ -83,16 +95,14 @@ fn rows_from(schedule: Schedule, old_dates: [Date], days: Days) -> List<DueRow> 
   claim every row in result {
     row.id == schedule.id
       and schedule.count_before(days.first.year_month()) < row.number
-      and row.number <= schedule.count_through(days.last_day().year_month())
+      and row.number <= last_number(schedule, days)
       and days.includes(row.date)
       and date_of(schedule, old_dates, row.number) == row.date
       and date_of(schedule, old_dates, row.number + 1) == row.next_date
       and (row.source == :old_module) == (row.number <= old_dates.size)
   }
 
-  claim every index in schedule.count_before(days.first.year_month())..schedule.count_through(
-    days.last_day().year_month()
-  ) {
+  claim every index in schedule.count_before(days.first.year_month())..last_number(schedule, days) {
     if date_of(schedule, old_dates, index + 1) is some(date) and days.includes(date) {
       result.any(row => row.number == index + 1)
     }
@@ -100,9 +110,9 @@ fn rows_from(schedule: Schedule, old_dates: [Date], days: Days) -> List<DueRow> 
 
   before = schedule.count_before(days.first.year_month())
   var rows = List<DueRow>()
-  for index in before..schedule.count_through(days.last_day().year_month()) {
+  for index in before..last_number(schedule, days) {
     number = index + 1
-    date = date_of(schedule, old_dates, number) else panic("its month is within the calendar")
+    date = date_of(schedule, old_dates, number) else continue  // It's after the end.
     if date < days.first or date > days.last_day() { continue }
     rows.push(DueRow {
       date,

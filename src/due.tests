@@ -1,4 +1,4 @@
-import ./helpers { day, day_list, schedule_of }
+import ./helpers { day, day_list, schedule_of, with_end }
 
 fn days_of(first: Str, last: Str) -> Days { Days { first: day(first), last: day(last) } }
 
@@ -35,6 +35,21 @@ test "there's no next date after the year 9999" {
   expect listed(frozen("9999-12", 1), "0001-01-01", "9999-12-31") == "1 9999-12-31 old_module -"
   expect listed(frozen("0001-01", Int.max_value()), "0001-01-01", "9999-12-31")
     == "1 0001-01-31 old_module -"
+}
+
+test "the last occurrence has no next date, even if the end is after the days that are listed" {
+  expect listed(with_end(ann(6), "2027-03-30"), "2027-02-26", "2027-02-26")
+    == "5 2027-02-26 old_module -"
+  expect listed(with_end(ann(7), "2027-03-30"), "2027-02-26", "2027-02-26")
+    == "5 2027-02-26 old_module 2027-03-29"
+  expect listed(with_end(ann(6), "2027-03-31"), "2027-02-26", "9999-12-31")
+    == "5 2027-02-26 old_module 2027-03-31; 6 2027-03-31 schedule -"
+}
+
+test "the old module isn't asked about a schedule that ended in an earlier month" {
+  ended = with_end(frozen("2026-10", 1), each("0001-01-01", "2026-12-31"))
+  expect listed(ended, "2027-01-01", "9999-12-31") == ""
+  expect Legacy.occurrences never called
 }
 
 test "the old module isn't asked once the switch has come, or if it has no date in those months" {

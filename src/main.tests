@@ -754,6 +754,29 @@ test "due refuses the first schedule that has no switch, due or not" with scenar
   })
 }
 
+test "due stops at each end, where there's no next date" with scenarios {
+  with_file(end_header + decided_with_ends, () => {
+    expect run_command("due in --first 2027-02-01 --last 2027-04-30") == printed("""
+      date,id,number,source,next_date
+      2027-02-15,bo,5,schedule,
+      2027-02-26,ann,5,schedule,2027-03-31
+      2027-02-26,cy,5,old_module,
+      2027-03-31,ann,6,schedule,
+      2027-04-30,di,3,schedule,2027-07-30
+      """)
+  })
+}
+
+test "due refuses a schedule with no switch, even if it has ended or has no safe one"
+    with scenarios {
+  row = each("ed,2020-01,1,15,no,,2020-06-30", "ed,2020-01,100000,15,no,,")
+  with_file(end_header + row, () => {
+    expect run_command("due in --first 2027-01-29") == refused(
+      "ed has no switch_at: use record to fill it in, or if plan finds no safe switch, enter one or freeze the schedule"
+    )
+  })
+}
+
 test "due's days have to be in order, and within the calendar" with scenarios {
   with_file("{switch_header}ann,2026-10,1,31,no,4\n", () => {
     expect run_command("due in --first 2027-01-29 --last 2027-01-28")
