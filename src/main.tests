@@ -4,7 +4,7 @@ import sim
 import time { Date, YearMonth }
 import server/scenarios { CommandResult, read_file, run_command, start_command, write_file }
 import ./days { DueDay }
-import ./helpers { day, day_list, schedule_of }
+import ./helpers { day, day_list, schedule_of, with_end }
 import ./legacy { Interval, Legacy }
 import ./model
 
@@ -397,16 +397,23 @@ test "a crash of the old module ends with 3" with Legacy = CrashingModule {}, sc
   })
 }
 
+// The file has an ends_on column only if some schedule has an end.
 fn file_of(schedules: [Schedule]) -> Text {
+  has_ends = schedules.any(schedule => schedule.ends_on is not none)
   var rows = ""
   for schedule in schedules {
     frozen = if schedule.is_frozen { "yes" } else { "no" }
     switch_at = if schedule.switch_at is some(number) { "{number}" } else { "" }
     rows.add("{schedule.id},{schedule.first_month},{schedule.every_months},{schedule.day},")
-    rows.add("{frozen},{switch_at}\n")
+    rows.add("{frozen},{switch_at}")
+    if has_ends {
+      rows.add(if schedule.ends_on is some(end) { ",{end}" } else { "," })
+    }
+
+    rows.add("\n")
   }
 
-  switch_header + rows
+  (if has_ends { end_header } else { switch_header }) + rows
 }
 
 // Expects all that the three reports and `record` print to be what the model says.
@@ -853,5 +860,91 @@ test "a run of due on each day lists what the model does, wherever the switch is
 
     expect lines == model.due_lines(schedules, first, last)
     expect run_command("due in --first {first} --last {last}").stdout == due_header + lines
+  })
+}
+
+// Schedules that end on each of their first 122 days, so just before, on and after each date.
+fn with_every_end(first_month: Str, due_day: Str) -> List<Schedule> {
+  (original, first) = (schedule_of(first_month, 1, due_day), day("{first_month}-01"))
+  standings: List<(Bool, Int?)> = [(true, none), (false, none), (false, 1), (false, 4)]
+  var schedules = List<Schedule>()
+  for end in first.through(Date.from_day_number(first.day_number() + 121)) {
+    for (is_frozen, switch_at) in standings {
+      schedule = Schedule { ..original, id: "c{schedules.size}", is_frozen, switch_at }
+      schedules.push(with_end(schedule, "{end}"))
+    }
+  }
+
+  schedules
+}
+
+test "the reports match the model, whichever day the end is on" with scenarios {
+  (first_month, from) =
+    each(("0001-01", "0001-02-10"), ("2027-01", "2027-02-10"), ("9999-09", "9998-12-31"))
+  expect_model_reports(with_every_end(first_month, each("1", "31", "last-monday")), day(from), 1)
+}
+
+test "due matches the model, whichever day the end is on" with scenarios {
+  first_month = each("0001-01", "2027-01", "9999-09")
+  schedules = with_every_end(first_month, each("1", "31", "last-monday"))
+    .filter(schedule => not schedule.needs_switch())
+  start = day("{first_month}-01").day_number()
+  with_file(file_of(schedules), () => {
+    for (from, to) in [(0, 121), (0, 58), (59, 87), (88, 121)] {
+      (first, last) = (Date.from_day_number(start + from), Date.from_day_number(start + to))
+      expect run_command("due in --first {first} --last {last}")
+        == CommandResult { stdout: due_header + model.due_lines(schedules, first, last) }
+    }
+  })
+}
+
+// Drops this customer's rows that are after the end, and empties any next date that is.
+fn cut_off(report: CommandResult, id: Str, end: Str, date_column: Size) -> CommandResult {
+  var stdout = ""
+  for line in report.stdout.lines() {
+    var cells = line.split(',').list()
+    if cells.has(id) {
+      if cells[date_column] > end { continue }
+      if cells.size == 5 and cells[4] > end { cells[4] = "" }
+    }
+
+    stdout.add(cells.join(",") + "\n")
+  }
+
+  CommandResult { stdout }
+}
+
+// This needs no model: the answers with an end are held against the answers without one.
+test "entering an end takes away just the later dates, and changes nobody else's" (
+  drawn: [Customer; 2],
+  end_offset: DayOffset,
+  offset: DayOffset,
+  number: Months,
+) with scenarios {
+  (schedules, from, end) = (decided(drawn), day_at(offset), "{day_at(end_offset)}")
+  id = schedules[0].id
+  period = "in --from {from} --years 3"
+  (dates, due) = ("dates {period}", "due in --first {from} --last 2031-12-31")
+  unchanged: List<Text> = [
+    "compare {period}",
+    "plan {period}",
+    "date in {schedules[1].id} {number}",
+  ]
+  with_file(file_of(schedules), () => {
+    var expected = Map<Text, CommandResult>()
+    for command in unchanged { expected[command] = run_command(command) }
+    expected[dates] = cut_off(run_command(dates), id, end, date_column: 2)
+    expected[due] = cut_off(run_command(due), id, end, date_column: 0)
+
+    date = "date in {id} {number}"
+    answer = run_command(date)
+    expected[date] = if answer.stdout.trim() <= end {
+      answer
+    } else {
+      refused("{id}: occurrence {number} is after ends_on, which is {end}")
+    }
+
+    write_file("in", file_of([with_end(schedules[0], end), schedules[1]]))
+    for command, result in expected { expect run_command(command) == result }
   })
 }

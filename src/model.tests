@@ -42,13 +42,20 @@ pub fn old_date(schedule: Schedule, number: Int) -> Date? {
   off_weekend(due)
 }
 
+fn is_customer_on(schedule: Schedule, date: Date) -> Bool {
+  end = schedule.ends_on else return true
+  date.day_number() <= end.day.day_number()
+}
+
 // The date that a customer gets, and where it comes from, once their schedule is decided.
 fn given_date(schedule: Schedule, number: Int) -> (Date, Text)? {
-  if schedule.switch_at is some(first) and number >= first {
+  given: (Date, Text) = if schedule.switch_at is some(first) and number >= first {
     (try new_date(schedule, number), "schedule")
   } else {
     (try old_date(schedule, number), "old_module")
   }
+
+  if is_customer_on(schedule, given.0) { given } else { none }
 }
 
 // What `due` says, without its heading. It goes through every occurrence from the first.
@@ -117,8 +124,10 @@ pub fn Reports.add(edit self, schedule: Schedule, from: Date, years: Int) {
     start = "{schedule.id},{pair.number}"
     @compare.add("{start},{pair.old_date},{pair.new_date},{pair.shift()}\n")
     if switch is some(first) and pair.number >= first {
-      @dates.add("{start},{pair.new_date},schedule\n")
-    } else {
+      if is_customer_on(schedule, pair.new_date) {
+        @dates.add("{start},{pair.new_date},schedule\n")
+      }
+    } else if is_customer_on(schedule, pair.old_date) {
       @dates.add("{start},{pair.old_date},old_module\n")
     }
   }
