@@ -44,6 +44,23 @@ done | cut -d, -f1-4 > due
 awk -F, -v OFS=, 'NR > 1 && $3 <= "2031-12-31" { print $3, $1, $2, $4 }' dates |
   LC_ALL=C sort -s -t, -k1,1 | cmp - due
 
+# With an end for most customers, plan is the same, and the lists lose just the later dates.
+awk 'NR == 1 { print $0 ",ends_on"; next } NR % 4 == 0 { print $0 ","; next }
+  { printf "%s,%d-%02d-%02d\n", $0, 2020 + NR % 13, 1 + NR % 11, 1 + NR % 28 }' agreed > ended
+"$PROGRAM" plan agreed --from 2027-01-06 > plan
+"$PROGRAM" plan ended --from 2027-01-06 | cmp - plan
+"$PROGRAM" record ended --from 2027-01-06 | cmp - ended
+
+# Prints the rows of a file that aren't after their customer's end, given the id's and date's columns.
+until_end() {
+  awk -F, -v id="$2" -v date="$3" 'NR == FNR { end[$1] = $7; next } end[$id] == "" || $date <= end[$id]' ended "$1"
+}
+
+until_end dates 1 3 > expected
+"$PROGRAM" dates ended --from 2027-01-06 | cmp - expected
+until_end due 2 1 > expected
+"$PROGRAM" due ended --first 0001-01-01 --last 2031-12-31 | tail -n +2 | cut -d, -f1-4 | cmp - expected
+
 # Stepping through each of these from its first occurrence would take about an hour.
 awk -v header=$header 'BEGIN {
   print header ",switch_at"
