@@ -126,9 +126,15 @@ fn rows_from(schedule: Schedule, old_dates: [Date], days: Days) -> List<DueRow> 
   rows
 }
 
-// The date that `Schedule.date` claims to give, where `all_old` is every date of the old module's.
+// The date that the command `date` gives, where `all_old` is every date of the old module's.
 spec fn agreed_date(schedule: Schedule, all_old: [Date], number: Int) -> Date? {
-  if schedule.keeps_old_date(number) { all_old.get(number - 1) } else { schedule.new_date(number) }
+  date = if schedule.keeps_old_date(number) {
+    all_old.get(number - 1)
+  } else {
+    schedule.new_date(number)
+  }
+
+  if date is some(day) and schedule.lasts_until(day) { date } else { none }
 }
 
 // The harm: a customer is missed, served twice, or served on a day that depends on where the runs
@@ -167,6 +173,14 @@ pub fn rows_of(schedule: Schedule, days: Days) -> List<DueRow> {
   claim if succeeds {
     any needed_old_dates(asked, given) returned old_dates {
       asked == schedule and given == days and result == rows_from(schedule, old_dates, days)
+    }
+  }
+
+  // The harm: a customer who has left is still due, or is told of a next date.
+  claim if succeeds {
+    every row in result {
+      schedule.lasts_until(row.date)
+        and (row.next_date is not some(next) or schedule.lasts_until(next))
     }
   }
 

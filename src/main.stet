@@ -53,9 +53,17 @@ fn print_date(schedules: [Schedule], id: Str, number: Number) {
       schedules.has(chosen)
         and chosen.id == id
         and asked == number
+        and chosen.lasts_until(found)
         and io.printed() == "{found}\n".bytes
     }
   }
+
+  // An end takes away only the dates that are after it.
+  claim after Schedule.date(chosen, _) returned some(found) {
+    if chosen.lasts_until(found) { print called }
+  }
+
+  claim if fails { print never called or print failed _ }
 
   schedule = schedules.first_where(candidate => candidate.id == id)
     else fail Failure.bad_input("no schedule has the id {id}")

@@ -31,8 +31,26 @@ pub fn comparison_rows(comparison: Comparison) -> List<ComparisonRow> {
 
 // The rows of `dates`, which is the only one of these reports that stops at a schedule's end.
 pub fn date_rows(changeover: Changeover) -> List<Occurrence> {
+  // The harm: a customer who has left is still due.
+  claim every row in result { changeover.comparison.schedule.lasts_until(row.date) }
+
+  // The other harm: one who hasn't left yet loses a date, or has it changed.
+  claim if changeover.occurrences() returns all {
+    result.size <= all.size and every i, row in all {
+      if changeover.comparison.schedule.lasts_until(row.date) {
+        i < result.size and result[i] == row
+      } else {
+        i >= result.size
+      }
+    }
+  }
+
   var rows = changeover.occurrences()
-  rows.retain(row => changeover.comparison.schedule.unless_ended(row.date) is not none)
+  schedule = changeover.comparison.schedule
+  if rows.find_where(row => schedule.unless_ended(row.date) is none) is some(first_late) {
+    rows.truncate(first_late)
+  }
+
   rows
 }
 

@@ -148,12 +148,19 @@ pub fn Schedule.is_past_switch(self, old_date: Date) -> Bool {
   @switch_at is some(first) and @new_date(first) is some(new_date) and old_date >= new_date
 }
 
+// Whether the customer may be due on this day: there's no end, or this isn't after it.
+pub spec fn Schedule.lasts_until(self, date: Date) -> Bool {
+  @ends_on is not some(end) or date <= end.day
+}
+
 // Returns the date, unless it's after the schedule's end.
 pub fn Schedule.unless_ended(self, date: Date?) -> Date? {
+  claim if date is some(day) and @lasts_until(day) { result == date } else { result is none }
+
   if @ends_on is some(end) and date is some(day) and day > end.day { none } else { date }
 }
 
-// Returns the date that a customer gets. It's the old module's if the schedule is frozen, or before
+// Returns an occurrence's date. It's the old module's if the schedule is frozen, or before
 // a recorded switch. With no switch recorded, the changeover is taken to be behind them. It ignores
 // any end, since `plan` shows the dates beside a switch even after that.
 pub fn Schedule.date(self, number: Int) -> Date? {
