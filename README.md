@@ -73,7 +73,7 @@ Ids are compared exactly and printed unchanged, so a spreadsheet that opens a re
 
 `record` fills in only empty `switch_at` cells, and adds that column last if it's missing. All else comes out byte for byte. Frozen schedules get no switch, and nor do those with no safe one. You can also enter a number by hand, such as an earlier one. Run `record` again whenever you add a customer.
 
-`due` lists by date, and then by place in the file. `next_date` is that customer's following date, and is empty if that's after the year 9999. It never proposes a switch, so it refuses a file in which any schedule is neither frozen nor has one recorded. It doesn't consult the old module for a schedule whose switch has its new date on or before `--first`. It holds the whole list in memory, which takes about 150 MB for a million rows.
+`due` lists by date, and then by place in the file. `next_date` is that customer's following date, and is empty if that's after their [end](#ending-a-schedule) or the year 9999. It never proposes a switch, so it refuses a file in which any schedule is neither frozen nor has one recorded, even one that has ended. It doesn't consult the old module for a schedule whose switch has its new date on or before `--first`. It holds the whole list in memory, which takes about 150 MB for a million rows.
 
 In `due`, `dates` and `date`, occurrences before a recorded `switch_at` have their old dates and the rest have their new ones, whatever days you ask about.
 
@@ -94,6 +94,29 @@ In `due`, `dates` and `date`, occurrences before a recorded `switch_at` have the
 
 The column is optional, and an empty cell records nothing. The whole file is refused if a `switch_at` isn't a whole number of at least 1, if that occurrence is after the year 9999, or if the schedule is frozen, since freezing it would undo its switch. It's also refused if a heading is nearly `switch_at`, such as `Switch At` or `switchat`, since that column would be ignored.
 
+## Ending a schedule
+When a customer cancels, keep their row, and put their last day in the optional column `ends_on`. An empty cell means no end.
+
+    id,first_month,every_months,day,frozen,switch_at,ends_on
+    ann,2026-10,1,31,no,4,2027-03-31
+    bo,2026-04,3,last-friday,no,4,
+    cy,2026-10,1,31,yes,,2027-02-28
+
+They have no occurrence after that day, and one on the day itself still counts. What matters is the date that they get, after any weekend move. An end before the first occurrence leaves none. `dates` and `due` leave out the later occurrences, and `date` refuses them.
+
+    $ tmp/main due schedules.csv --first 2027-02-01 --last 2027-04-30
+    date,id,number,source,next_date
+    2027-02-26,ann,5,schedule,2027-03-31
+    2027-02-26,cy,5,old_module,
+    2027-03-31,ann,6,schedule,
+    2027-04-30,bo,5,schedule,2027-07-30
+    $ tmp/main date schedules.csv ann 7
+    monthly-dates: ann: occurrence 7 is after ends_on, which is 2027-03-31
+
+If the schedule is frozen or has a recorded switch, its dates up to that day stay as they were. `compare`, `plan` and `record` ignore the end, so a schedule still gets a switch, even one that falls after its end. `record` leaves the `ends_on` cells as they're written, and never adds that column.
+
+The whole file is refused if an `ends_on` is anything but a day as YYYY-MM-DD in the years 1 to 9999, or if a heading is nearly `ends_on`, such as `Ends On`.
+
 ## Exit codes
 It exits with 2 for a mistake in the command line or the file, before it prints any report. It exits with 3 if the old module fails or a result can't be written, and the output is then incomplete. `record` and `due` work out their whole answer first, so they print nothing if the old module fails. If the reader of its output goes away, as with `| head`, it ends quietly with 141.
 
@@ -102,19 +125,22 @@ It exits with 2 for a mistake in the command line or the file, before it prints 
 - A new date is the schedule's due day in that occurrence's own month, moved off a weekend as described above. No earlier occurrence affects it.
 - The old dates behind every report are the old module's own answer, unchanged, for that schedule's first due day and interval.
 - What `date` prints is for the id and the number that were asked for. It's that occurrence's old date if the schedule is frozen or it comes before a recorded switch, and its new date otherwise.
+- `date` prints no date after the schedule's end, and an end doesn't stop it from printing any other.
 - The schedules are just the rows that the CSV library read. None is dropped, and only a repeated id refuses them after that.
 - Each of the three reports is started with all of those schedules, and with the command's `--from` and `--years`. Each switch is proposed for that same period.
 - A report that finishes has compared each schedule once, in order, from its first occurrence to the end of the period's last month. It always reaches the first occurrence after `--from`'s month, if there's one by 9999.
-- In the list that `dates` prints from, each number from 1 on appears exactly once, and the dates rise. Those before the switch are the old ones, and the rest are the new ones.
+- The rows of `dates` are just those of a schedule's full list that aren't after its end, unchanged and in order. With no end, that's all of them.
+- In that full list, each number from 1 on appears exactly once, and the dates rise. Those before the switch are the old ones, and the rest are the new ones.
 - Under a recorded switch, that list chooses between an occurrence's old date and its new one just as `date` does, whatever `--from` and `--years` are. So each has one date, if the old module gives the same dates each time and when it's asked for more.
 - Recording the proposed switch leaves that list as it was for that period, if the old module gives the same dates again.
 - With no recorded switch, an occurrence in that list whose old date is before `--from` keeps it, and no other is moved to before `--from`. A frozen schedule has only its old dates.
 - A schedule that isn't frozen and has no recorded switch is given one if its first year has a safe occurrence. The switch is the safe one there that moves by the fewest days, and the earliest of those.
 - There is such a switch if the old dates stay in their own months and an occurrence is left after `--from`'s month. `--years` doesn't change it, if the old module gives the same dates when it's asked for more.
-- A row of `compare` has that occurrence's two dates and the days between them. A row of `plan` has the same switch, and the same dates on either side of it, as the list for `dates`, and its figures sum up the rows of `compare`. A recorded switch past the end of that list has the two dates that `date` gives.
+- A row of `compare` has that occurrence's two dates and the days between them. A row of `plan` has the same switch, and the same dates on either side of it, as the full list for `dates`, and its figures sum up the rows of `compare`. A recorded switch that's beyond that list has the two dates that `date` would give with no end.
 - `record` hands on every schedule that it read, in order and unchanged, except that one that isn't frozen and has no switch may gain one.
 - A schedule with no safe switch doesn't get one from a later `--from`, if the old dates stay in their own months and the old module gives the same dates again.
-- `due` lists an occurrence once if its date is within the days asked for, and otherwise not at all, so it doesn't matter how the days are cut into runs. That date and `next_date` are chosen between old and new just as `date` does. This assumes that the old module keeps each date in its own month, and gives the same dates each time and when it's asked for more.
+- `due` lists an occurrence once if its date is within the days asked for and isn't after the schedule's end, and otherwise not at all, so it doesn't matter how the days are cut into runs. That date and `next_date` are chosen between old and new just as `date` does. This assumes that the old module keeps each date in its own month, and gives the same dates each time and when it's asked for more.
+- Neither a date nor a `next_date` in `due` is after the schedule's end, whatever the old module gives. On the assumptions above, `next_date` is empty only if the next occurrence is after the end or the year 9999.
 - `due`'s list has the rows of every schedule, by date and then by place in the file. It refuses a file with a schedule that isn't frozen and has no switch, and doesn't call the old module for one whose switch has come by `--first`.
 - If `record` or `due` fails, it has printed nothing, unless the printing itself failed.
 - No index in the program's own Stet code is out of range, and no arithmetic there overflows.
@@ -125,9 +151,10 @@ It exits with 2 for a mistake in the command line or the file, before it prints 
 
 **Only tested:**
 - The Python: that it drifts as it always has, keeps each date in its own month, gives the same dates when it's asked for more, and moves a weekend as the new dates do. So it's only tested that an *old* date is never on a weekend.
-- Reading the command line and the file, including which day a name such as `last-friday` stands for, and passing on what was read.
+- Reading the command line and the file, including which day a name such as `last-friday` stands for and which day an `ends_on` cell names, and passing on what was read.
 - That a line break in a cell is found, so that every customer's line is read as a schedule or the file is refused.
-- That a heading that's nearly `switch_at` is found.
+- That a heading that's nearly `switch_at` or `ends_on` is found.
+- That entering an end changes nothing that `compare` or `plan` prints, and none of the switches that `record` fills in.
 - That `record` fills in each of `plan`'s switches and keeps every other byte, and so that `dates` prints the same from its output, and a second `record` changes nothing.
 - That `due` takes no longer for a schedule that began long ago.
 - That each command prints its own report's rows, all of them, as CSV, and the exit codes.
