@@ -121,42 +121,58 @@ The whole file is refused if an `ends_on` is anything but a day as YYYY-MM-DD in
 It exits with 2 for a mistake in the command line or the file, before it prints any report. It exits with 3 if the old module fails or a result can't be written, and the output is then incomplete. `record` and `due` work out their whole answer first, so they print nothing if the old module fails. If the reader of its output goes away, as with `| head`, it ends quietly with 141.
 
 ## How sure it is
-**Proved,** for every schedule and any answer from the old module that passes the check below:
+### Proved
+These rules are proved for every schedule, with two gaps that are [only tested](#only-tested):
+- **Reading and printing.** The proofs begin once the command line and the file's rows have been read. For `compare`, `plan`, `dates` and `due`, they end with the rows that are worked out. That the command then prints just those rows isn't proved.
+- **The Python.** The proofs don't see into the old module. A rule marked † assumes that it keeps each date in its own month, and gives the same dates each time, even when it's asked for more.
+
+**Old and new dates**
 - A new date is the schedule's due day in that occurrence's own month, moved off a weekend as described above. No earlier occurrence affects it.
-- The old dates behind every report are the old module's own answer, unchanged, for that schedule's first due day and interval.
-- What `date` prints is for the id and the number that were asked for. It's that occurrence's old date if the schedule is frozen or it comes before a recorded switch, and its new date otherwise.
-- `date` prints no date after the schedule's end, and an end doesn't stop it from printing any other.
-- The schedules are just the rows that the CSV library read. None is dropped, and only a repeated id refuses them after that.
-- Each of the three reports is started with all of those schedules, and with the command's `--from` and `--years`. Each switch is proposed for that same period.
-- A report that finishes has compared each schedule once, in order, from its first occurrence to the end of the period's last month. It always reaches the first occurrence after `--from`'s month, if there's one by 9999.
-- The rows of `dates` are just those of a schedule's full list that aren't after its end, unchanged and in order. With no end, that's all of them.
-- In that full list, each number from 1 on appears exactly once, and the dates rise. Those before the switch are the old ones, and the rest are the new ones.
-- Under a recorded switch, that list chooses between an occurrence's old date and its new one just as `date` does, whatever `--from` and `--years` are. So each has one date, if the old module gives the same dates each time and when it's asked for more.
-- Recording the proposed switch leaves that list as it was for that period, if the old module gives the same dates again.
-- With no recorded switch, an occurrence in that list whose old date is before `--from` keeps it, and no other is moved to before `--from`. A frozen schedule has only its old dates.
-- A schedule that isn't frozen and has no recorded switch is given one if its first year has a safe occurrence. The switch is the safe one there that moves by the fewest days, and the earliest of those.
-- There is such a switch if the old dates stay in their own months and an occurrence is left after `--from`'s month. `--years` doesn't change it, if the old module gives the same dates when it's asked for more.
-- A row of `compare` has that occurrence's two dates and the days between them. A row of `plan` has the same switch, and the same dates on either side of it, as the full list for `dates`, and its figures sum up the rows of `compare`. A recorded switch that's beyond that list has the two dates that `date` would give with no end.
-- `record` hands on every schedule that it read, in order and unchanged, except that one that isn't frozen and has no switch may gain one.
-- A schedule with no safe switch doesn't get one from a later `--from`, if the old dates stay in their own months and the old module gives the same dates again.
-- `due` lists an occurrence once if its date is within the days asked for and isn't after the schedule's end, and otherwise not at all, so it doesn't matter how the days are cut into runs. That date and `next_date` are chosen between old and new just as `date` does. This assumes that the old module keeps each date in its own month, and gives the same dates each time and when it's asked for more.
-- Neither a date nor a `next_date` in `due` is after the schedule's end, whatever the old module gives. On the assumptions above, `next_date` is empty only if the next occurrence is after the end or the year 9999.
-- `due`'s list has the rows of every schedule, by date and then by place in the file. It refuses a file with a schedule that isn't frozen and has no switch, and doesn't call the old module for one whose switch has come by `--first`.
+- The old dates are the old module's own answer for that schedule, unchanged.
+- `date` gives the old date if the schedule is frozen or the occurrence comes before a recorded switch, and otherwise the new one. It answers for the id and the number that were asked for.
+- Once a switch is recorded, an occurrence has the same date in `date`, `dates` and `due`, whatever days you ask about. †
+
+**`compare`, `plan` and `dates`**
+- No row that was read from the file is dropped. A report that finishes has covered each schedule once, in the file's order.
+- A report runs from the first occurrence to the last month of your `--from` and `--years`. It always reaches the first occurrence after `--from`'s month, if there's one by 9999.
+- In `dates`, each number from 1 on appears exactly once, until any end, and the dates rise. They're the old ones before the switch, and the new ones from it on. A frozen schedule has only old ones.
+- A row of `compare` has that occurrence's two dates and the days between them, and `plan`'s figures sum up those rows. †
+- `plan` shows the same switch as `dates`, with the dates that the customer would get on either side of it if they had no end. That's so even for a recorded switch that's beyond the report. †
+
+**Proposed switches,** for a schedule that isn't frozen and has none recorded
+- A proposed switch is safe: it moves no date that's before `--from`, moves none to before `--from`, and keeps the dates in order.
+- It's the safe one in the first year that moves by the fewest days, and the earliest of those. If that year has a safe one, it's never passed up.
+- There is a safe one if any occurrence is left after `--from`'s month. A schedule that has none doesn't get one from a later `--from`. †
+- `--years` doesn't change the switch, and recording it doesn't change `dates` for that `--from`. †
+
+**`record` and `due`**
+- `record` keeps every schedule, in order and unchanged, except that one that isn't frozen and has no switch may gain one.
+- `due` lists an occurrence once if its date is within your days and isn't after the end, and otherwise not at all. So it doesn't matter how you cut the days into runs. †
+- `next_date` is the date of the following occurrence, and is empty only if that's after the end or the year 9999. †
+- `due` covers every schedule, and lists by date and then by place in the file.
+- `due` refuses a file with a schedule that's neither frozen nor has a recorded switch. It doesn't call the old module for one whose switch has come by `--first`.
 - If `record` or `due` fails, it has printed nothing, unless the printing itself failed.
-- No index in the program's own Stet code is out of range, and no arithmetic there overflows.
 
-**Where the proofs stop:** they begin with the file's text and the command, once those have been read and passed on. The CSV library's reading of that text isn't part of them. For the three reports and `due` they end with the rows, before those are written as CSV. They don't see into the Python.
+**Ends**
+- `date`, `dates` and `due` give no date after a schedule's end, even as a `next_date`.
+- For a schedule that's frozen or has a recorded switch, an end neither changes nor removes a date on or before that day. One part of this is only tested: that `date` never refuses such a date. †
 
-**Checked on every call:** the old module gives as many dates as it was asked for, in rising order, and any that's used before a recorded switch is earlier than the switch's new date. No two schedules share an id, and no id begins or ends with a blank character. A `switch_at` is an occurrence by 9999 of a schedule that isn't frozen. Each old date that `due` is given is in its own month. What `record` is about to print is read back, and has to hold just the schedules and switches that it meant to write.
+It's also proved that the program's own Stet code never reads outside a list, and that its arithmetic doesn't overflow.
 
-**Only tested:**
-- The Python: that it drifts as it always has, keeps each date in its own month, gives the same dates when it's asked for more, and moves a weekend as the new dates do. So it's only tested that an *old* date is never on a weekend.
-- Reading the command line and the file, including which day a name such as `last-friday` stands for and which day an `ends_on` cell names, and passing on what was read.
+### Checked on every call
+- No two schedules share an id, and no id begins or ends with a blank character.
+- A `switch_at` is an occurrence by 9999, of a schedule that isn't frozen.
+- The old module gives as many dates as it was asked for, in rising order. Any that's used before a recorded switch is earlier than the switch's new date. In `due`, each is in its own month.
+- What `record` is about to print is read back, and has to hold just the schedules and switches that it meant to write.
+
+### Only tested
+- The Python: that it drifts as it always has, does what † assumes, and moves a weekend as the new dates do. So it's only tested that an *old* date is never on a weekend.
+- Reading the command line and the file, and passing on what was read. That includes which day `last-friday` stands for, and which day an `ends_on` cell names.
 - That a line break in a cell is found, so that every customer's line is read as a schedule or the file is refused.
-- That a heading that's nearly `switch_at` or `ends_on` is found.
+- That a heading that's nearly `switch_at` or `ends_on` is found. Only capitals, ordinary spaces, hyphens and underscores may differ, so `end_on`, or `ends_on` with a no-break space after it, is an ignored column.
 - That entering an end changes nothing that `compare` or `plan` prints, and none of the switches that `record` fills in.
-- That `record` fills in each of `plan`'s switches and keeps every other byte, and so that `dates` prints the same from its output, and a second `record` changes nothing.
-- That `due` takes no longer for a schedule that began long ago.
-- That each command prints its own report's rows, all of them, as CSV, and the exit codes.
+- That `record` fills in each of `plan`'s switches and keeps every other byte. So it's only tested that `dates` prints the same from its output, and that a second `record` changes nothing.
+- That `due` takes no longer for a schedule that began long ago, once its switch has come.
+- That each command prints all of its own rows and no others, as CSV, and gives the right exit code. So it's only tested that `dates` prints the rows that stop at the end.
 
-The tests compare the real Python, and the rows that the three reports, `record` and `due` print, with a slow, plain model in [src/model.tests](src/model.tests).
+The tests compare the real Python, and the rows that `compare`, `plan`, `dates`, `record` and `due` print, with a slow, plain model in [src/model.tests](src/model.tests).
