@@ -640,6 +640,88 @@ test "plan shows the dates beside a switch that's past both the report and the e
   })
 }
 
+// The end splits ann's 6th, di's 6th, flo's 30th, hal's 3rd, bo's 4th and zed's 3rd and last.
+const leaving = """
+  ann,2026-10,1,31,no,,2027-03-30
+  di,2026-10,1,last-friday,no,,2027-03-27
+  ed,2026-10,1,31,no,,2027-03-31
+  flo,2026-10,1,31,no,,2029-03-28
+  gus,2026-10,1,31,no,4,2027-03-30
+  hal,2026-10,1,31,no,,2026-12-30
+  bo,2026-04,3,last-friday,no,,2027-01-25
+  ivy,2026-10,1,31,no,,9999-12-31
+  zed,9999-10,1,31,no,,9999-12-30
+  """
+
+test "plan proposes a switch only after an occurrence that the end splits" with scenarios {
+  with_file(end_header + leaving, () => {
+    expect run_command("plan in --from 2027-01-06 --years 1") == printed("""
+      id,action,compared,differing,max_shift_days,switch_at,last_old_date,first_new_date
+      ann,switch,16,12,3,7,2027-03-29,2027-04-30
+      di,switch,16,11,5,7,2027-03-29,2027-04-30
+      ed,switch,16,12,3,4,2026-12-30,2027-01-29
+      flo,switch,16,12,3,31,2029-03-28,2029-04-30
+      gus,recorded,16,12,3,4,2026-12-30,2027-01-29
+      hal,switch,16,12,3,4,2026-12-30,2027-01-29
+      bo,switch,8,7,7,5,2027-01-25,2027-04-30
+      ivy,switch,16,12,3,4,2026-12-30,2027-01-29
+      zed,no_safe_switch,1,0,0,,,
+      """)
+  })
+}
+
+test "dates neither skips nor adds a last occurrence, unless a recorded switch does"
+    with scenarios {
+  rows = """
+    ann,2026-10,1,31,no,,2027-03-30
+    di,2026-10,1,last-friday,no,,2027-03-27
+    gus,2026-10,1,31,no,4,2027-03-30
+    bo,2026-04,3,last-friday,no,,2027-01-25
+    """
+  with_file(end_header + rows, () => {
+    expect run_command("dates in --from 2027-01-06 --years 1") == printed("""
+      id,number,date,source
+      ann,1,2026-10-30,old_module
+      ann,2,2026-11-30,old_module
+      ann,3,2026-12-30,old_module
+      ann,4,2027-01-29,old_module
+      ann,5,2027-02-26,old_module
+      ann,6,2027-03-29,old_module
+      di,1,2026-10-30,old_module
+      di,2,2026-11-30,old_module
+      di,3,2026-12-30,old_module
+      di,4,2027-01-29,old_module
+      di,5,2027-02-26,old_module
+      gus,1,2026-10-30,old_module
+      gus,2,2026-11-30,old_module
+      gus,3,2026-12-30,old_module
+      gus,4,2027-01-29,schedule
+      gus,5,2027-02-26,schedule
+      bo,1,2026-04-24,old_module
+      bo,2,2026-07-24,old_module
+      bo,3,2026-10-26,old_module
+      bo,4,2027-01-25,old_module
+      """)
+  })
+}
+
+test "record fills in the switch after a split occurrence, if there's one by 9999" with scenarios {
+  text = """
+    id,first_month,every_months,day,frozen,ends_on,ends_on_2
+    ann,2026-10,1,31,no,2027-03-30,x
+    flo,2026-10,1,31,no,2029-03-28,
+    zed,9999-10,1,31,no,9999-12-30,
+    """
+  with_file("{text}\n", () => {
+    expect run_command("record in --from 2027-01-06") == printed("""
+      id,first_month,every_months,day,frozen,ends_on,ends_on_2,switch_at
+      ann,2026-10,1,31,no,2027-03-30,x,7
+      flo,2026-10,1,31,no,2029-03-28,,31
+      zed,9999-10,1,31,no,9999-12-30,,
+      """)
+  })
+}
+
 test "record leaves an ends_on cell as it's written" with scenarios {
   row = "ann,2026-10,1,31,no,{each(" 2027-04-30\t", `"2027-04-30"`, `""`, " ")}"
   with_file("{header.trim()}, ends_on\n{row}\n", () => {
