@@ -201,10 +201,7 @@ pub proof fn years_never_change_the_switch(
 pub proof fn nobody_is_left_behind(comparison: Comparison, period: Period) {
   require comparison.size() == period.count(comparison.schedule)
   require not comparison.schedule.is_frozen and comparison.schedule.switch_at is none
-  require every i, date in comparison.old_dates {
-    date.year * 12 + date.month - 1 == comparison.schedule.month_of(i + 1)
-  }
-
+  require comparison.schedule.are_in_own_months(comparison.old_dates)
   require comparison.schedule.count_through(period.from.year_month())
     < comparison.schedule.count_through(last_month)
 
@@ -216,16 +213,34 @@ pub proof fn nobody_is_left_behind(comparison: Comparison, period: Period) {
   )
 }
 
+// The harm: the changeover skips a leaving customer's last occurrence, or adds one. `all_old` is
+// every date of the old module's, since the end may be far beyond the report.
+pub proof fn the_same_occurrences_are_left(
+  comparison: Comparison,
+  period: Period,
+  all_old: [Date],
+) {
+  require comparison.size() == period.count(comparison.schedule)
+  require comparison.schedule.needs_switch() and comparison.schedule.are_in_own_months(all_old)
+  require all_old.size == comparison.schedule.count_through(last_month)
+  require comparison.old_dates == all_old[..comparison.size()]
+
+  spec schedule = comparison.schedule
+  claim if Changeover.propose(comparison, period).decision is :switch_at(first) {
+    every i in first..all_old.size {
+      schedule.new_date(i + 1) is some(date)
+        and schedule.lasts_until(date) == schedule.lasts_until(all_old[i])
+    }
+  }
+}
+
 // A schedule that has no safe switch doesn't gain one on a later day, so `record` has nothing to
 // add to its own output. That needs the old dates to agree, and to stay in their own months.
 pub proof fn waiting_finds_no_switch(a: Comparison, b: Comparison, earlier: Period, later: Period) {
   require a.schedule == b.schedule and a.schedule.needs_switch() and earlier.from <= later.from
   require a.size() == earlier.count(a.schedule) and b.size() == later.count(b.schedule)
   require every i in 0..min(a.size(), b.size()) { a.old_dates[i] == b.old_dates[i] }
-  require every i, date in a.old_dates {
-    date.year * 12 + date.month - 1 == a.schedule.month_of(i + 1)
-  }
-
+  require a.schedule.are_in_own_months(a.old_dates)
   require Changeover.propose(a, earlier).decision is :no_safe_switch
 
   claim Changeover.propose(b, later).decision is :no_safe_switch

@@ -27,10 +27,6 @@ spec fn Days.includes(self, date: Date) -> Bool {
   if @last is some(day) { @first <= date and date <= day } else { date == @first }
 }
 
-spec fn are_in_own_months(schedule: Schedule, old_dates: [Date]) -> Bool {
-  every i, date in old_dates { date.year * 12 + date.month - 1 == schedule.month_of(i + 1) }
-}
-
 spec fn has_switched(schedule: Schedule, day: Date) -> Bool {
   schedule.switch_at is some(number) and schedule.new_date(number) is some(date) and date <= day
 }
@@ -66,7 +62,7 @@ fn old_count(schedule: Schedule, days: Days) -> Size {
 fn needed_old_dates(schedule: Schedule, days: Days) -> List<Date> {
   claim if succeeds {
     result.size == old_count(schedule, days)
-      and are_in_own_months(schedule, result)
+      and schedule.are_in_own_months(result)
       and (result.is_empty() or schedule.was_given(result))
   }
 
@@ -141,8 +137,7 @@ spec fn agreed_date(schedule: Schedule, all_old: [Date], number: Int) -> Date? {
 // were cut. An occurrence's agreed date has no `days` in it, and decides alone whether it's listed.
 pub proof fn each_is_listed_on_its_day(schedule: Schedule, all_old: [Date], days: Days) {
   require not schedule.needs_switch()
-  require all_old.size == schedule.count_through(last_month)
-    and are_in_own_months(schedule, all_old)
+  require all_old.size == schedule.count_through(last_month) and schedule.are_in_own_months(all_old)
 
   claim if rows_from(schedule, all_old[..old_count(schedule, days)], days) returns rows {
     every i in 1..rows.size { rows[i - 1].number < rows[i].number }

@@ -1030,3 +1030,35 @@ test "entering an end takes away just the later dates, and changes nobody else's
     for command, result in expected { expect run_command(command) == result }
   })
 }
+
+// Copies of a schedule with no switch, which end on each day of this month.
+fn ending_in(month: YearMonth, schedule: Schedule, is_frozen: Bool = false) -> List<Schedule> {
+  month.first_day().through(month.last_day()).map(end => {
+    with_end(Schedule { ..schedule, id: "c{end.day}", is_frozen, switch_at: none }, "{end}")
+  })
+}
+
+// The id and the number of each row that `dates` lists.
+fn listed_numbers(arguments: Str) -> List<Text> {
+  listed = run_command("dates in {arguments}")
+  expect listed.exit_code == 0
+  listed.stdout.lines()[1..].map(line => line.split(',').list()[..2].join(" "))
+}
+
+// This needs no model: a frozen copy of each schedule says what the old dates would have given.
+test "a proposed switch leaves each customer just the occurrences that the old dates would" (
+  customer: Customer,
+  last_number: Months,
+  offset: DayOffset,
+) with scenarios {
+  (schedule, from) = (customer.schedule("ann"), day_at(offset))
+  end = model.new_date(schedule, last_number) else panic("it's within the calendar")
+  arguments = "--from {from} --years {max(end.year - from.year, 0) + 1}"
+  with_file(file_of(ending_in(end.year_month(), schedule, is_frozen: true)), () => {
+    expected = listed_numbers(arguments)
+    write_file("in", file_of(ending_in(end.year_month(), schedule)))
+    expect listed_numbers(arguments) == expected
+    write_file("in", run_command("record in --from {from}").stdout)
+    expect listed_numbers(arguments) == expected
+  })
+}

@@ -125,6 +125,11 @@ pub spec fn Schedule.was_given(self, dates: [Date]) -> Bool {
   }
 }
 
+// Whether each of these dates, from the first occurrence's on, is in its occurrence's own month.
+pub spec fn Schedule.are_in_own_months(self, dates: [Date]) -> Bool {
+  every i, date in dates { date.year * 12 + date.month - 1 == @month_of(i + 1) }
+}
+
 // Returns the old module's first `count` dates. It only knows a first date and an interval.
 pub fn Schedule.old_dates(self, count: Size) -> List<Date> {
   claim if succeeds {
