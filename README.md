@@ -31,7 +31,7 @@ Ids are compared exactly and printed unchanged, so a spreadsheet that opens a re
     ann,2,2026-11-30,2026-11-30,0
     ann,3,2026-12-30,2026-12-31,1
 
-**Where to switch.** `plan` proposes an occurrence, `switch_at`, to be the first that has its new date. Neither of its dates is before `--from`, and its new date follows the previous old one. Of those in the first year, it's the one that moves least, and then the earliest.
+**Where to switch.** `plan` proposes an occurrence, `switch_at`, to be the first that has its new date. Neither of its dates is before `--from`, and its new date follows the previous old one. Of those in the first year, it's the one that moves least, and then the earliest. An [end](#ending-a-schedule) can make it later.
 
     $ tmp/main plan schedules.csv --from 2027-01-06
     id,action,compared,differing,max_shift_days,switch_at,last_old_date,first_new_date
@@ -113,7 +113,11 @@ They have no occurrence after that day, and one on the day itself still counts. 
     $ tmp/main date schedules.csv ann 7
     monthly-dates: ann: occurrence 7 is after ends_on, which is 2027-03-31
 
-If the schedule is frozen or has a recorded switch, its dates up to that day stay as they were. `compare`, `plan` and `record` ignore the end, so a schedule still gets a switch, even one that falls after its end. `record` leaves the `ends_on` cells as they're written, and never adds that column.
+An occurrence is *split* if just one of its two dates is after the end. It has to keep its old date, or the changeover would skip or add it. So where the switch would come at or before a split occurrence, `plan`, `record` and `dates` put it right after that one, even beyond the first year or the report. If that's after 9999, there's no safe switch. For example, ann's 6th has the old date March 29 and the new date March 31. With the end 2027-03-30 and no switch yet, `plan` proposes 7 in place of 4.
+
+**An end that's entered later doesn't move a recorded switch,** so that customer can still lose or gain a last occurrence. With the switch 4 recorded and then the end 2027-03-30, ann gets nothing in March.
+
+If the schedule is frozen or has a recorded switch, its dates up to the end stay as they were. `compare` and the three figures in `plan` ignore the end, and a schedule still gets a switch, even one that falls after its end. `record` leaves the `ends_on` cells as they're written, and never adds that column.
 
 The whole file is refused if an `ends_on` is anything but a day as YYYY-MM-DD in the years 1 to 9999, or if a heading is nearly `ends_on`, such as `Ends On`.
 
@@ -137,12 +141,13 @@ These rules are proved for every schedule, with two gaps that are [only tested](
 - A report runs from the first occurrence to the last month of your `--from` and `--years`. It always reaches the first occurrence after `--from`'s month, if there's one by 9999.
 - In `dates`, each number from 1 on appears exactly once, until any end, and the dates rise. They're the old ones before the switch, and the new ones from it on. A frozen schedule has only old ones.
 - A row of `compare` has that occurrence's two dates and the days between them, and `plan`'s figures sum up those rows. †
-- `plan` shows the same switch as `dates`, with the dates that the customer would get on either side of it if they had no end. That's so even for a recorded switch that's beyond the report. †
+- `plan` shows the same switch as `dates`, with the dates that the customer would get on either side of it if they had no end. That's so even for a switch that's beyond the report. †
 
 **Proposed switches,** for a schedule that isn't frozen and has none recorded
-- A proposed switch is safe: it moves no date that's before `--from`, moves none to before `--from`, and keeps the dates in order.
-- It's the safe one in the first year that moves by the fewest days, and the earliest of those. If that year has a safe one, it's never passed up.
-- There is a safe one if any occurrence is left after `--from`'s month. A schedule that has none doesn't get one from a later `--from`. †
+- A proposed switch is safe: it moves no date that's before `--from`, moves none to before `--from`, and keeps the dates in order. For one that's beyond the report, that assumes †.
+- It's the safe one in the first year that moves by the fewest days, and the earliest of those, or else the one right after a split occurrence, if that's later. If that year has a safe one, a switch is proposed, unless the last occurrence by 9999 is split.
+- It leaves the customer just the occurrences that their old dates would have given them by their end. †
+- There is a safe one if any occurrence is left after both `--from`'s month and any split occurrence. A schedule that has none doesn't get one from a later `--from`. †
 - `--years` doesn't change the switch, and recording it doesn't change `dates` for that `--from`. †
 
 **`record` and `due`**
@@ -162,7 +167,7 @@ It's also proved that the program's own Stet code never reads outside a list, an
 ### Checked on every call
 - No two schedules share an id, and no id begins or ends with a blank character.
 - A `switch_at` is an occurrence by 9999, of a schedule that isn't frozen.
-- The old module gives as many dates as it was asked for, in rising order. Any that's used before a recorded switch is earlier than the switch's new date. In `due`, each is in its own month.
+- The old module gives as many dates as it was asked for, in rising order. Any that's used before a recorded switch is earlier than the switch's new date. In `due`, each is in its own month, and so is the one that's looked at for a split occurrence before a switch is proposed.
 - What `record` is about to print is read back, and has to hold just the schedules and switches that it meant to write.
 
 ### Only tested
@@ -170,7 +175,7 @@ It's also proved that the program's own Stet code never reads outside a list, an
 - Reading the command line and the file, and passing on what was read. That includes which day `last-friday` stands for, and which day an `ends_on` cell names.
 - That a line break in a cell is found, so that every customer's line is read as a schedule or the file is refused.
 - That a heading that's nearly `switch_at` or `ends_on` is found. Only capitals, ordinary spaces, hyphens and underscores may differ, so `end_on`, or `ends_on` with a no-break space after it, is an ignored column.
-- That entering an end changes nothing that `compare` or `plan` prints, and none of the switches that `record` fills in.
+- That entering an end changes nothing that `compare` prints, nor anything in `plan` but a proposed switch.
 - That `record` fills in each of `plan`'s switches and keeps every other byte. So it's only tested that `dates` prints the same from its output, and that a second `record` changes nothing.
 - That `due` takes no longer for a schedule that began long ago, once its switch has come.
 - That each command prints all of its own rows and no others, as CSV, and gives the right exit code. So it's only tested that `dates` prints the rows that stop at the end.

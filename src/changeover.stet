@@ -8,11 +8,11 @@ import csv
 import time { Date }
 import ./comparison { Comparison, Period, is_reached }
 import ./legacy { LegacyError }
-import ./schedule { Schedule, last_month }
+import ./schedule { Number, Schedule, last_month }
 
 pub type Decision =
-  | switch_at(Size)  // The index of the first occurrence that has its new date.
-  | recorded(Size)   // The same, from the file. It may be past the last one that was compared.
+  | switch_at(Size)  // The index of the first occurrence that has its new date, compared or not.
+  | recorded(Size)   // The same, from the file.
   | frozen
   | no_safe_switch
 
@@ -23,7 +23,8 @@ pub type Changeover {
 }
   claim (@decision is :frozen) == @comparison.schedule.is_frozen
   claim if @decision is :switch_at(index) {
-    index < @comparison.size() and is_safe(@comparison, @from, index)
+    index < @comparison.schedule.count_through(last_month)
+      and if index < @comparison.size() { is_safe(@comparison, @from, index) }
   }
 
   claim (@decision is :recorded(_)) == (@comparison.schedule.switch_at is not none)
@@ -87,35 +88,99 @@ spec fn is_candidate(comparison: Comparison, from: Date, index: Int) -> Bool {
     and is_safe(comparison, from, index)
 }
 
+// Whether this is the first year's best switch: no other moves less, or as little and comes
+// earlier.
+spec fn is_best(comparison: Comparison, from: Date, best: Int) -> Bool {
+  is_candidate(comparison, from, best) and every i in 0..comparison.size() {
+    if is_candidate(comparison, from, i) {
+      comparison.distance(best) < comparison.distance(i)
+        or comparison.distance(best) == comparison.distance(i) and best <= i
+    }
+  }
+}
+
+// Whether `split` is the occurrence that's split under these old dates, or none if none is.
+spec fn is_split_of(split: Number?, schedule: Schedule, old_dates: [Date]) -> Bool {
+  number = schedule.splittable() else return split is none
+  date = old_dates.get(number - 1) else return false
+  if schedule.is_split(number, date) { split == number } else { split is none }
+}
+
+// Whether a switch right after this occurrence keeps the compared dates in order.
+spec fn can_follow(comparison: Comparison, split: Number?) -> Bool {
+  split is not some(number)
+    or number >= comparison.size()
+    or comparison.old_dates[number - 1] < comparison.new_dates[number]
+}
+
+// Returns the number of the split occurrence, if there is one. If its old date weren't in its own
+// month, another could be split instead, so that's a failure.
+fn find_split(comparison: Comparison) -> Number? {
+  claim if succeeds {
+    is_split_of(result, comparison.schedule, comparison.old_dates)
+      or any legacy.dates returned dates {
+        comparison.schedule.was_given(dates) and is_split_of(result, comparison.schedule, dates)
+      }
+  }
+
+  claim if succeeds { can_follow(comparison, result) }
+  claim if fails {
+    legacy.dates failed _
+      or not comparison.schedule.are_in_own_months(comparison.old_dates)
+      or any legacy.dates returned dates { not comparison.schedule.are_in_own_months(dates) }
+  }
+
+  // An end such as 9999-12-31 costs no call of the old module, and nor does one within the report.
+  claim if comparison.schedule.splittable() is not some(number) or number <= comparison.size() {
+    legacy.dates never called
+  }
+
+  schedule = comparison.schedule
+  number = try schedule.splittable()
+  old_date = comparison.old_dates.get(number - 1) else schedule.old_dates(number)[number - 1]
+  if schedule.due_date(number)?.year_month() != old_date.year_month() {
+    fail LegacyError.wrong_month
+  }
+
+  if schedule.is_split(number, old_date) { number } else { none }
+}
+
 // Only the period's first year is searched, so that the drift ends soon, and so that reports over
-// different numbers of years agree on the switch.
-fn Changeover.propose(take comparison: Comparison, period: Period) -> Changeover {
+// different numbers of years agree on the switch. But a split occurrence has to keep its old date,
+// or the customer would lose or gain it, so the switch waits for that however far off it is.
+fn Changeover.propose(take comparison: Comparison, period: Period, split: Number?) -> Changeover {
   require comparison.size() == period.count(comparison.schedule)
   require comparison.schedule.switch_at is none
+  proved require can_follow(comparison, split)
   claim result.comparison == old comparison and result.from == period.from
   claim never panics
 
-  // It doesn't give up while the first year has a safe switch.
+  // It doesn't give up while the first year has a safe switch, unless no occurrence follows the
+  // split.
   claim if result.decision is :no_safe_switch {
-    every i in 0..result.comparison.size() { not is_candidate(result.comparison, period.from, i) }
+    split is some(number) and number >= result.comparison.schedule.count_through(last_month)
+      or every i in 0..result.comparison.size() {
+        not is_candidate(result.comparison, period.from, i)
+      }
   }
 
-  // The switch is in the first year. No other there moves less, or as little and comes earlier.
-  claim if result.decision is :switch_at(best) {
-    compared = result.comparison
-    is_candidate(compared, period.from, best) and every i in 0..compared.size() {
-      if is_candidate(compared, period.from, i) {
-        compared.distance(best) < compared.distance(i)
-          or compared.distance(best) == compared.distance(i) and best <= i
-      }
+  // The switch is the first year's best, or right after the split occurrence if that's later.
+  claim if result.decision is :switch_at(index) {
+    any best in 0..result.comparison.size() {
+      is_best(result.comparison, period.from, best) and index == max(best, split else 0)
     }
   }
 
   count = period.first_year().count(comparison.schedule)
   decision: Decision = if comparison.schedule.is_frozen {
     :frozen
-  } else if best_switch(comparison, period.from, count) is some(index) {
-    :switch_at(index)
+  } else if best_switch(comparison, period.from, count) is some(best) {
+    index = max(best, split else 0)  // An occurrence's number is the next one's index.
+    if index < comparison.schedule.count_through(last_month) {
+      :switch_at(index)
+    } else {
+      :no_safe_switch
+    }
   } else {
     :no_safe_switch
   }
@@ -123,15 +188,15 @@ fn Changeover.propose(take comparison: Comparison, period: Period) -> Changeover
   Changeover { comparison, from: period.from, decision }
 }
 
-// Takes a recorded switch as it's given, even if it has passed, and otherwise proposes one.
-pub fn Changeover.of(take comparison: Comparison, period: Period) -> Changeover {
-  require comparison.size() == period.count(comparison.schedule)
+// Takes a recorded switch as it's given, even if it has passed or an end has been entered since.
+fn Changeover.keep_recorded(
+  take comparison: Comparison,
+  period: Period,
+  number: Number,
+) -> Changeover {
+  require comparison.schedule.switch_at == number
   claim if succeeds {
     result.comparison == old comparison and result.from == period.from
-  }
-
-  claim if (old comparison).schedule.switch_at is none {
-    succeeds and result.decision == Changeover.propose(old comparison, period).decision
   }
 
   // A recorded switch is only turned down if it would put the dates out of order.
@@ -142,13 +207,37 @@ pub fn Changeover.of(take comparison: Comparison, period: Period) -> Changeover 
     }
   }
 
-  number = comparison.schedule.switch_at else return Changeover.propose(comparison, period)
   old_count = min(number - 1, comparison.size())
   if old_count > 0 and comparison.schedule.is_past_switch(comparison.old_dates[old_count - 1]) {
     fail LegacyError.past_switch
   }
 
   Changeover { comparison, from: period.from, decision: :recorded(number - 1) }
+}
+
+// Keeps a recorded switch, and otherwise proposes one.
+pub fn Changeover.of(take comparison: Comparison, period: Period) -> Changeover {
+  require comparison.size() == period.count(comparison.schedule)
+  claim if succeeds {
+    result.comparison == old comparison and result.from == period.from
+  }
+
+  claim if succeeds and (old comparison).schedule.needs_switch() {
+    any find_split(given) returned split {
+      given == old comparison
+        and result.decision == Changeover.propose(old comparison, period, split).decision
+    }
+  }
+
+  claim if fails { Changeover.keep_recorded failed _ or find_split failed _ }
+  claim if not (old comparison).schedule.needs_switch() { find_split never called }
+
+  if comparison.schedule.switch_at is some(number) {
+    return Changeover.keep_recorded(comparison, period, number)
+  }
+
+  split = if comparison.schedule.is_frozen { none } else { find_split(comparison) }
+  Changeover.propose(comparison, period, split)
 }
 
 // Returns the schedule with its proposed switch recorded, if it has one.
@@ -163,33 +252,41 @@ pub fn Changeover.recorded_schedule(self) -> Schedule {
   Schedule { ..@comparison.schedule, switch_at: index + 1 }
 }
 
-// Recording the proposed switch changes nothing in the list, if the old module's dates agree.
-pub proof fn recording_changes_nothing(proposed: Changeover, recorded: Comparison, period: Period) {
-  require proposed.decision is :switch_at(index) and recorded.schedule.switch_at == index + 1
+// Recording the proposed switch changes nothing in the list, if the old module's dates agree. For a
+// switch that's past the report's end, they have to stay in their own months too.
+pub proof fn recording_changes_nothing(
+  proposed: Changeover,
+  recorded: Comparison,
+  period: Period,
+  number: Number,
+) {
+  require proposed.decision is :switch_at(index) and number == index + 1
+  require recorded.schedule.switch_at == number
+  require number <= recorded.size() or recorded.schedule.are_in_own_months(recorded.old_dates)
   require proposed.comparison.schedule == Schedule { ..recorded.schedule, switch_at: none }
   require recorded.size() == period.count(recorded.schedule)
   require recorded.old_dates == proposed.comparison.old_dates
 
-  claim Changeover.of(recorded, period) succeeds
-  claim if Changeover.of(recorded, period) returns kept {
+  claim Changeover.keep_recorded(recorded, period, number) succeeds
+  claim if Changeover.keep_recorded(recorded, period, number) returns kept {
     kept.occurrences() == proposed.occurrences()
   }
 }
 
-// Reports over different numbers of years agree on the switch, if the old module's dates agree.
+// Reports over different numbers of years propose the same switch, if the old module's dates agree.
 pub proof fn years_never_change_the_switch(
   a: Comparison,
   b: Comparison,
   short: Period,
   long: Period,
+  split: Number?,
 ) {
-  require a.schedule == b.schedule and short.from == long.from
+  require a.schedule == b.schedule and a.schedule.switch_at is none and short.from == long.from
+  require can_follow(a, split) and can_follow(b, split)
   require a.size() == short.count(a.schedule) and b.size() == long.count(b.schedule)
   require every i in 0..min(a.size(), b.size()) { a.old_dates[i] == b.old_dates[i] }
 
-  claim if Changeover.of(a, short) returns first and Changeover.of(b, long) returns second {
-    first.decision == second.decision
-  }
+  claim Changeover.propose(a, short, split).decision == Changeover.propose(b, long, split).decision
 
   prove every i in 0..min(a.size(), b.size()) {
     a.distance(i) == b.distance(i) and is_safe(a, short.from, i) == is_safe(b, long.from, i)
@@ -197,15 +294,16 @@ pub proof fn years_never_change_the_switch(
 }
 
 // The harm: a customer is left on drifting dates for good. That can't happen if the old dates stay
-// in their own months, and any occurrence is left after `from`'s month.
-pub proof fn nobody_is_left_behind(comparison: Comparison, period: Period) {
+// in their own months, and any occurrence is left after both `from`'s month and any split one.
+pub proof fn nobody_is_left_behind(comparison: Comparison, period: Period, split: Number?) {
   require comparison.size() == period.count(comparison.schedule)
   require not comparison.schedule.is_frozen and comparison.schedule.switch_at is none
   require comparison.schedule.are_in_own_months(comparison.old_dates)
   require comparison.schedule.count_through(period.from.year_month())
     < comparison.schedule.count_through(last_month)
+  require split is not some(number) or number < comparison.schedule.count_through(last_month)
 
-  claim Changeover.propose(comparison, period).decision is :switch_at(_)
+  claim Changeover.propose(comparison, period, split).decision is :switch_at(_)
   prove is_candidate(
     comparison,
     period.from,
@@ -219,38 +317,59 @@ pub proof fn the_same_occurrences_are_left(
   comparison: Comparison,
   period: Period,
   all_old: [Date],
+  split: Number?,
 ) {
   require comparison.size() == period.count(comparison.schedule)
   require comparison.schedule.needs_switch() and comparison.schedule.are_in_own_months(all_old)
   require all_old.size == comparison.schedule.count_through(last_month)
   require comparison.old_dates == all_old[..comparison.size()]
+  require is_split_of(split, comparison.schedule, all_old)
 
   spec schedule = comparison.schedule
-  claim if Changeover.propose(comparison, period).decision is :switch_at(first) {
+  claim if Changeover.propose(comparison, period, split).decision is :switch_at(first) {
     every i in first..all_old.size {
       schedule.new_date(i + 1) is some(date)
         and schedule.lasts_until(date) == schedule.lasts_until(all_old[i])
+    }
+  }
+
+  // A switch that waits for a split occurrence is still safe, even beyond the report.
+  claim if Changeover.propose(comparison, period, split).decision is :switch_at(first) {
+    every i in first..all_old.size {
+      schedule.new_date(i + 1) is some(date)
+        and date >= period.from
+        and all_old[i] >= period.from
+        and every j in 0..first { all_old[j] < date }
     }
   }
 }
 
 // A schedule that has no safe switch doesn't gain one on a later day, so `record` has nothing to
 // add to its own output. That needs the old dates to agree, and to stay in their own months.
-pub proof fn waiting_finds_no_switch(a: Comparison, b: Comparison, earlier: Period, later: Period) {
+pub proof fn waiting_finds_no_switch(
+  a: Comparison,
+  b: Comparison,
+  earlier: Period,
+  later: Period,
+  split: Number?,
+) {
   require a.schedule == b.schedule and a.schedule.needs_switch() and earlier.from <= later.from
   require a.size() == earlier.count(a.schedule) and b.size() == later.count(b.schedule)
   require every i in 0..min(a.size(), b.size()) { a.old_dates[i] == b.old_dates[i] }
-  require a.schedule.are_in_own_months(a.old_dates)
-  require Changeover.propose(a, earlier).decision is :no_safe_switch
+  require a.schedule.are_in_own_months(a.old_dates) and can_follow(b, split)
+  require Changeover.propose(a, earlier, split).decision is :no_safe_switch
 
-  claim Changeover.propose(b, later).decision is :no_safe_switch
+  claim Changeover.propose(b, later, split).decision is :no_safe_switch
 
-  if a.schedule.count_through(earlier.from.year_month()) < a.schedule.count_through(last_month) {
-    nobody_is_left_behind(a, earlier)
-  }
+  spec total = a.schedule.count_through(last_month)
+  if (split else 0) < total {
+    if a.schedule.count_through(earlier.from.year_month()) < total {
+      nobody_is_left_behind(a, earlier, split)
+    }
 
-  prove every i in 0..b.size() {
-    if is_candidate(b, later.from, i) { is_candidate(a, earlier.from, i) }
+    prove every i in 0..b.size() {
+      if is_candidate(b, later.from, i) { is_candidate(a, earlier.from, i) }
+    }
   }
 }
 

@@ -1,11 +1,11 @@
 import ./days { DueDay }
-import ./helpers { day, day_list, schedule_of }
+import ./helpers { day, day_list, schedule_of, with_end }
 import ./legacy { Legacy }
 import ./schedule { Schedule }
 
 fn changeover_of(schedule: Schedule, from: Str, years: Int = 1) -> Changeover {
   period = Period { from: day(from), years }
-  Changeover.propose(Comparison.of(schedule, period), period)
+  Changeover.of(Comparison.of(schedule, period), period)
 }
 
 // The number of the first occurrence that has its new date.
@@ -58,6 +58,25 @@ test "there's no safe switch if no occurrence is left in the calendar" {
     == :no_safe_switch
 }
 
+// Her 30th has the old date March 28, 2029 and the new date March 30.
+test "the switch waits for a split occurrence, whether or not the report reaches it" {
+  (end, number) = each(("2029-03-27", 4), ("2029-03-28", 31), ("2029-03-29", 31), ("2029-03-30", 4))
+  expect switch_number(with_end(schedule_of("2026-10", 1, "31"), end), "2027-01-06", each(1, 2, 3))
+    == number
+}
+
+test "the old module is asked for no more dates if the end is a month's last day" {
+  leaving = with_end(schedule_of("2026-10", 1, "31"), each("9999-12-31", "2099-02-28"))
+  expect switch_number(leaving, "2027-01-06") == 4
+  expect Legacy.occurrences.calls.map(call => call.args.count) == [16]
+}
+
+test "an old date that has left the end's month is refused" {
+  Legacy.occurrences.answer_next(:ok(day_list("2027-01-06 2027-08-06 2028-01-06")))
+  leaving = with_end(schedule_of("2027-01", 6, "6"), "2027-07-20")
+  expect changeover_of(leaving, "2027-01-06") fails :wrong_month
+}
+
 type Months = Int where 1 <= it <= 30
 type DayOffset = Int where -400 <= it <= 4000
 
@@ -97,6 +116,6 @@ test "each occurrence is served once, however the old dates wander" (gap: Gap, o
   count = period.count(schedule)
   old_dates = List.filled_by(count, i => Date.from_day_number(start + i * gap))
   Legacy.occurrences.answer_next(:ok(old_dates))
-  changeover = Changeover.propose(Comparison.of(schedule, period), period)
+  changeover = Changeover.of(Comparison.of(schedule, period), period)
   expect served_numbers(changeover) == List.filled_by(count, i => i + 1)
 }

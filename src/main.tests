@@ -1062,3 +1062,29 @@ test "a proposed switch leaves each customer just the occurrences that the old d
     expect listed_numbers(arguments) == expected
   })
 }
+
+test "the reports match the model, however far off the end is" with scenarios {
+  month = day("{each("2028-01", "2028-02", "2029-03", "2031-11")}-01").year_month()
+  schedule = schedule_of("2026-10", 1, each("31", "last-monday"))
+  expect_model_reports(ending_in(month, schedule), day("2027-01-06"), each(1, 3))
+}
+
+test "plan and record stop with 3 if the old module fails for an end past the report"
+    with scenarios {
+  (command, stdout) = each(
+    (
+      "plan in --from 2027-01-06 --years 1",
+      "id,action,compared,differing,max_shift_days,switch_at,last_old_date,first_new_date\n",
+    ),
+    ("record in --from 2027-01-06", ""),
+  )
+  with_file("{end_header}ann,2027-01,12,6,no,,2035-01-20", () => {
+    Legacy.occurrences.answer_next(:ok(day_list("2027-01-06 2028-01-06")))
+    Legacy.occurrences.answer_next(:malformed)
+    expect run_command(command) == CommandResult {
+      exit_code: 3,
+      stdout,
+      stderr: "monthly-dates: ann: the old module didn't answer\n",
+    }
+  })
+}

@@ -97,6 +97,19 @@ fn pairs_until(schedule: Schedule, from: Date, years: Int) -> List<Pair> {
   }
 }
 
+// Goes through the occurrences until either of one's dates is after the end.
+fn split_number(schedule: Schedule) -> Int? {
+  if schedule.ends_on is none { return none }
+  var number = 1
+  loop {
+    has_old = is_customer_on(schedule, try old_date(schedule, number))
+    has_new = is_customer_on(schedule, try new_date(schedule, number))
+    if has_old != has_new { return number }
+    if not has_old { return none }
+    number += 1
+  }
+}
+
 fn proposed_switch(schedule: Schedule, from: Date) -> Int? {
   if schedule.is_frozen { return none }
   pairs = pairs_until(schedule, from, 1)
@@ -105,7 +118,10 @@ fn proposed_switch(schedule: Schedule, from: Date) -> Int? {
     pair.old_date >= from and pair.new_date >= from and is_in_order
   })
 
-  safe.min_by(pair => (pair.shift().abs(), pair.number))?.number
+  best = (try safe.min_by(pair => (pair.shift().abs(), pair.number))).number
+  split = split_number(schedule) else return best
+  if best > split { return best }
+  if new_date(schedule, split + 1) is none { none } else { split + 1 }
 }
 
 // The schedule as `record` leaves it.

@@ -72,7 +72,6 @@ pub PlanRow is csv.Csv
 spec fn PlanRow.describes(self, listed: [Occurrence]) -> Bool {
   @compared == listed.size and listed.all(row => row.id == @id) and match @switch_at {
     some(number) => number >= 1
-      and (number <= listed.size or @action == "recorded")
       and listed.all(row => (row.source == :schedule) == (row.number >= number))
       and (number > listed.size or @first_new_date == listed[number - 1].date)
       and if number == 1 {
@@ -101,10 +100,10 @@ fn summarize(changeover: Changeover) -> PlanRow {
       "switch"
     }
 
-  // A recorded switch is shown even if the report ends before it.
-  claim if changeover.comparison.schedule.switch_at is some(number) {
-    result.switch_at == number
-      and result.first_new_date == changeover.comparison.schedule.new_date(number)
+  // A switch is shown even if the report ends before it.
+  claim result.switch_at == changeover.recorded_schedule().switch_at
+  claim if result.switch_at is some(number) {
+    result.first_new_date == changeover.comparison.schedule.new_date(number)
   }
 
   // The figures sum up that schedule's rows of `compare`.
@@ -150,13 +149,13 @@ fn summarize(changeover: Changeover) -> PlanRow {
   }
 }
 
-// A recorded switch may be past the report's end, and then the old module is asked for more dates.
+// A switch may be past the report's end, and then the old module is asked for more dates.
 pub fn plan_row(changeover: Changeover) -> PlanRow {
   claim if fails { Schedule.date failed _ }
   claim if succeeds and summarize(changeover) returns summary {
     if summary.switch_at is some(number) and number - 1 > summary.compared {
       any Schedule.date(schedule, asked) returned last_old_date {
-        schedule == changeover.comparison.schedule
+        schedule == changeover.recorded_schedule()
           and asked == number - 1
           and result == PlanRow { ..summary, last_old_date }
       }
@@ -167,7 +166,7 @@ pub fn plan_row(changeover: Changeover) -> PlanRow {
 
   var row = summarize(changeover)
   if row.switch_at is some(number) and number - 1 > row.compared {
-    row.last_old_date = changeover.comparison.schedule.date(number - 1)
+    row.last_old_date = changeover.recorded_schedule().date(number - 1)
   }
 
   row

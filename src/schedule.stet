@@ -165,6 +165,32 @@ pub fn Schedule.unless_ended(self, date: Date?) -> Date? {
   if @ends_on is some(end) and date is some(day) and day > end.day { none } else { date }
 }
 
+// Whether an occurrence with this old date is split: just one of its two dates is after the end.
+pub fn Schedule.is_split(self, number: Number, old_date: Date) -> Bool {
+  claim result == (@new_date(number) is some(date) and @lasts_until(date) != @lasts_until(old_date))
+
+  @ends_on is some(end)
+    and @new_date(number) is some(date)
+    and (date > end.day) != (old_date > end.day)
+}
+
+// Returns the only occurrence that can be split, without asking the old module. Both of its dates
+// are in its own month, so that has to be the end's month, with days left after the end.
+pub fn Schedule.splittable(self) -> Number? {
+  claim every number: Int {
+    (result == number)
+      == (number >= 1
+        and @ends_on is some(end)
+        and @month_of(number) == end.day.year * 12 + end.day.month - 1
+        and end.day.day < time.month_length(end.day.year, end.day.month))
+  }
+
+  end = (try @ends_on).day
+  month = end.year_month()
+  number = @count_through(month)
+  if number > @count_before(month) and end < month.last_day() { number } else { none }
+}
+
 // Returns an occurrence's date. It's the old module's if the schedule is frozen, or before
 // a recorded switch. With no switch recorded, the changeover is taken to be behind them. It ignores
 // any end, since `plan` shows the dates beside a switch even after that.

@@ -61,6 +61,16 @@ until_end dates 1 3 > expected
 until_end due 2 1 > expected
 "$PROGRAM" due ended --first 0001-01-01 --last 2031-12-31 | tail -n +2 | cut -d, -f1-4 | cmp - expected
 
+# With no switches recorded, those ends leave the same occurrences as if everyone were frozen.
+cut -d, -f1-5,7 ended > leaving
+sed s/,no,/,yes,/ leaving > frozen
+"$PROGRAM" dates frozen --from 2027-01-06 | cut -d, -f1,2 > expected
+"$PROGRAM" dates leaving --from 2027-01-06 | cut -d, -f1,2 | cmp - expected
+
+# Asking the old module for each of these customers' dates until 9999 would take several minutes.
+sed '1s/$/,ends_on/; 2,$s/$/,9999-12-31/' many > endless
+"$PROGRAM" dates endless --from 2027-01-06 | cmp - dates
+
 # Stepping through each of these from its first occurrence would take about an hour.
 awk -v header=$header 'BEGIN {
   print header ",switch_at"
@@ -83,3 +93,6 @@ printf '%s,switch_at\nann,0001-01,1,31,no,119988\n' $header > latest
 "$PROGRAM" plan latest --from 0001-01-01 | grep -q '^ann,recorded,61,.*,119988,9999-11-29,9999-12-31$'
 test "$("$PROGRAM" date latest ann 119987)" = 9999-11-29
 test "$("$PROGRAM" date latest ann 119988)" = 9999-12-31
+
+printf '%s,ends_on\nann,0001-01,1,31,no,9999-11-29\n' $header > split
+"$PROGRAM" plan split --from 0001-01-01 | grep -q '^ann,switch,61,.*,119988,9999-11-29,9999-12-31$'
