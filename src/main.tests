@@ -96,6 +96,17 @@ test "an end is compared with the date that the customer gets" with scenarios {
   })
 }
 
+// ann's 3rd has the old date December 30 and the new date December 31. di's 6th has the old date
+// March 29 and the new date March 26.
+test "with no switch recorded, date goes by a split occurrence's old date" with scenarios {
+  rows = "ann,2026-10,1,31,no,,2026-12-30\ndi,2026-10,1,last-friday,no,,2027-03-27"
+  with_file(end_header + rows, () => {
+    expect run_command("date in ann 3") == printed("2026-12-30")
+    expect run_command("date in di 6")
+      == refused("di: occurrence 6 is after ends_on, which is 2027-03-27")
+  })
+}
+
 test "if the old module fails, date has no answer for a frozen schedule" with scenarios {
   with_rows(customers, () => {
     Legacy.occurrences.answer_next(:malformed)
