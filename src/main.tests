@@ -1099,3 +1099,34 @@ test "plan and record stop with 3 if the old module fails for an end past the re
     }
   })
 }
+
+type FewOccurrences = Int where 1 <= it <= 12
+
+test "with no switch recorded, date and dates agree on what comes after the end" (
+  customer: Customer,
+  number: FewOccurrences,
+  offset: DayOffset,
+) with scenarios {
+  (schedule, from) = (customer.schedule("ann"), day_at(offset))
+  new_date = model.new_date(schedule, number) else panic("it's within the calendar")
+  old_date = model.old_date(schedule, number) else panic("it's within the calendar")
+
+  // The answer can only change on either date, so these ends cover the whole month.
+  schedules = ending_in(new_date.year_month(), schedule).filter(ending => {
+    ending.ends_on is some(end)
+      and [old_date, new_date].any(date => date.day - end.day.day is 0 | 1)
+  })
+
+  with_file(file_of(schedules), () => {
+    listed = listed_numbers("--from {from} --years {max(new_date.year - from.year, 0) + 1}")
+    for ending in schedules {
+      end = ending.ends_on else panic("each has an end")
+      expect run_command("date in {ending.id} {number}")
+        == if listed.has("{ending.id} {number}") {
+          printed("{if new_date <= end.day { new_date } else { old_date }}")
+        } else {
+          refused("{ending.id}: occurrence {number} is after ends_on, which is {end}")
+        }
+    }
+  })
+}

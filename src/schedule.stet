@@ -209,6 +209,18 @@ pub fn Schedule.date(self, number: Int) -> Date? {
     }
   }
 
+  // The harm: with no switch recorded, the end takes away an occurrence that the old dates give, or
+  // leaves one that they don't. Its old date has to be on the same side of the end, unless every
+  // day of its month is.
+  claim if @switch_at is none and succeeds and result is some(date) {
+    @lasts_until(date.year_month().first_day()) == @lasts_until(date.year_month().last_day())
+      or any legacy.dates returned dates {
+        @was_given(dates)
+          and dates.size == number
+          and @lasts_until(dates[number - 1]) == @lasts_until(date)
+      }
+  }
+
   new_date = try @new_date(number)
   is_before_switch = @switch_at is some(first) and number < first
   if not @is_frozen and not is_before_switch { return new_date }
