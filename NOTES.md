@@ -20,10 +20,11 @@ None.
 14. If my schedule is frozen or has a recorded switch, entering an end neither changes nor removes any date on or before that day.
 15. If my schedule has no end, my answers are the same as in a file with no `ends_on` column.
 16. A proposed switch leaves me exactly the occurrence numbers that my old dates would have given me by my end.
+17. With no switch recorded, `date` and `dates` agree on which of my occurrences come after my end.
 
 ## Other rules
-- With no recorded switch, `date` gives the new date unless the schedule is frozen.
-- An end is compared with the date that the command would give, after any weekend move. So until a switch is recorded, `date` and `dates` can differ on whether the occurrence in the end's own month is left.
+- With no recorded switch, `date` gives the new date unless the schedule is frozen or the occurrence is split.
+- An end is compared with the date that the command would give, after any weekend move.
 - To find a split occurrence, the old module is asked only about one in the end's own month, and not if the end is that month's last day. If that old date were ever outside its month, `plan`, `record` and `dates` would stop with 3, to keep rule 16. Today's module never gives one.
 - `date` names `ends_on` for any occurrence after the end, even one that's after the year 9999.
 - A proposed switch is the one that moves least, even if the schedule drifts for another year meanwhile. Only a split occurrence puts it off further.

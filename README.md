@@ -18,7 +18,7 @@ Each row has to be on one line. The file is refused if any cell has a line break
 
 Ids are compared exactly and printed unchanged, so a spreadsheet that opens a report may take one, such as `=1+1`, for a formula.
 
-**One occurrence,** counting from 1. This is its old date if the schedule is frozen or it comes before a [recorded switch](#the-routine), and otherwise its new date. A switch that's only proposed doesn't count.
+**One occurrence,** counting from 1. This is its old date if the schedule is frozen or it comes before a [recorded switch](#the-routine), and otherwise its new date. A switch that's only proposed doesn't count, but until one is recorded, an occurrence that's [split by an end](#ending-a-schedule) has its old date.
 
     $ tmp/main date schedules.csv ann 6
     2027-03-31
@@ -113,7 +113,7 @@ They have no occurrence after that day, and one on the day itself still counts. 
     $ tmp/main date schedules.csv ann 7
     monthly-dates: ann: occurrence 7 is after ends_on, which is 2027-03-31
 
-An occurrence is *split* if just one of its two dates is after the end. It has to keep its old date, or the changeover would skip or add it. So where the switch would come at or before a split occurrence, `plan`, `record` and `dates` put it right after that one, even beyond the first year or the report. If that's after 9999, there's no safe switch. For example, ann's 6th has the old date March 29 and the new date March 31. With the end 2027-03-30 and no switch yet, `plan` proposes 7 in place of 4.
+An occurrence is *split* if just one of its two dates is after the end. It has to keep its old date, or the changeover would skip or add it. So where the switch would come at or before a split occurrence, `plan`, `record` and `dates` put it right after that one, even beyond the first year or the report. If that's after 9999, there's no safe switch. For example, ann's 6th has the old date March 29 and the new date March 31. With the end 2027-03-30 and no switch yet, `plan` proposes 7 in place of 4. Until a switch is recorded, `date` also gives a split occurrence its old date, or refuses it if that's after the end.
 
 **An end that's entered later doesn't move a recorded switch,** so that customer can still lose or gain a last occurrence. With the switch 4 recorded and then the end 2027-03-30, ann gets nothing in March.
 
@@ -133,7 +133,7 @@ These rules are proved for every schedule, with two gaps that are [only tested](
 **Old and new dates**
 - A new date is the schedule's due day in that occurrence's own month, moved off a weekend as described above. No earlier occurrence affects it.
 - The old dates are the old module's own answer for that schedule, unchanged.
-- `date` gives the old date if the schedule is frozen or the occurrence comes before a recorded switch, and otherwise the new one. It answers for the id and the number that were asked for.
+- `date` gives the old date if the schedule is frozen or the occurrence comes before a recorded switch, or if it's split and no switch is recorded. Otherwise it gives the new one. † It answers for the id and the number that were asked for.
 - Once a switch is recorded, an occurrence has the same date in `date`, `dates` and `due`, whatever days you ask about. †
 
 **`compare`, `plan` and `dates`**
@@ -161,6 +161,7 @@ These rules are proved for every schedule, with two gaps that are [only tested](
 **Ends**
 - `date`, `dates` and `due` give no date after a schedule's end, even as a `next_date`.
 - For a schedule that's frozen or has a recorded switch, an end neither changes nor removes a date on or before that day. One part of this is only tested: that `date` never refuses such a date. †
+- With no switch recorded, the date that `date` finds is after the end just when the old one is, as it is in `dates`. †
 
 It's also proved that the program's own Stet code never reads outside a list, and that its arithmetic doesn't overflow.
 

@@ -86,7 +86,7 @@ test "an end is compared with the date that the customer gets" with scenarios {
     ("31,yes,", 6, "2027-03-28", "2027-03-29"),
     ("31,no,7", 6, "2027-03-28", "2027-03-29"),
     ("31,no,6", 6, "2027-03-30", "2027-03-31"),
-    ("31,no,", 6, "2027-03-30", "2027-03-31"),
+    ("31,no,", 6, "2027-03-28", "2027-03-29"),
   )
   rows = "ann,2026-10,1,{cells},{date}\nbo,2026-10,1,{cells},{day_before}"
   with_file(end_header + rows, () => {
@@ -104,6 +104,21 @@ test "with no switch recorded, date goes by a split occurrence's old date" with 
     expect run_command("date in ann 3") == printed("2026-12-30")
     expect run_command("date in di 6")
       == refused("di: occurrence 6 is after ends_on, which is 2027-03-27")
+  })
+}
+
+test "with no switch recorded, date needs the old module only where the end could split"
+    with scenarios {
+  rows = "ann,2026-10,1,31,no,,2027-03-30\ned,2026-10,1,31,no,,2027-03-31"
+  with_file(end_header + rows, () => {
+    Legacy.occurrences.answer_next(:malformed)
+    expect run_command("date in ed 6") == printed("2027-03-31")
+    expect run_command("date in ann 3") == printed("2026-12-31")
+    expect run_command("date in ann 7").exit_code == 2
+    expect run_command("date in ann 6") == CommandResult {
+      exit_code: 3,
+      stderr: "monthly-dates: ann: the old module didn't answer\n",
+    }
   })
 }
 

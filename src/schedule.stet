@@ -192,10 +192,24 @@ pub fn Schedule.splittable(self) -> Number? {
 }
 
 // Returns an occurrence's date. It's the old module's if the schedule is frozen, or before
-// a recorded switch. With no switch recorded, the changeover is taken to be behind them. It ignores
-// any end, since `plan` shows the dates beside a switch even after that.
+// a recorded switch. With no switch recorded, the changeover is taken to be behind them, except for
+// a split occurrence. The date may be after the end, since `plan` shows those beside a switch even
+// then.
 pub fn Schedule.date(self, number: Int) -> Date? {
-  claim if not @keeps_old_date(number) { succeeds and result == @new_date(number) }
+  claim if @needs_switch() and @splittable() == number {
+    fails or any legacy.dates returned dates {
+      @was_given(dates)
+        and dates.size == number
+        and if @is_split(number, dates[number - 1]) {
+          result == dates[number - 1]
+        } else {
+          result == @new_date(number)
+        }
+    }
+  } else if not @keeps_old_date(number) {
+    succeeds and result == @new_date(number)
+  }
+
   claim if succeeds { (result is none) == (@new_date(number) is none) }
   claim if fails {
     legacy.dates failed _ or any legacy.dates returned dates {
@@ -222,6 +236,11 @@ pub fn Schedule.date(self, number: Int) -> Date? {
   }
 
   new_date = try @new_date(number)
+  if @needs_switch() and @splittable() == number {
+    old_date = @old_dates(number)[number - 1]
+    return if @is_split(number, old_date) { old_date } else { new_date }
+  }
+
   is_before_switch = @switch_at is some(first) and number < first
   if not @is_frozen and not is_before_switch { return new_date }
 

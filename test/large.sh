@@ -96,3 +96,4 @@ test "$("$PROGRAM" date latest ann 119988)" = 9999-12-31
 
 printf '%s,ends_on\nann,0001-01,1,31,no,9999-11-29\n' $header > split
 "$PROGRAM" plan split --from 0001-01-01 | grep -q '^ann,switch,61,.*,119988,9999-11-29,9999-12-31$'
+test "$("$PROGRAM" date split ann 119987)" = 9999-11-29
