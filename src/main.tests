@@ -191,6 +191,24 @@ test "every command refuses a heading that's nearly ends_on" with scenarios {
   })
 }
 
+test "every command refuses a heading with an unseen character, and shows it" with scenarios {
+  (heading, row, message) = each(
+    (
+      "ends_on\u{a0}",
+      "cy,2026-10,1,31,yes,2027-02-28",
+      `the heading "ends_on<U+00A0>" has to be spelled ends_on`,
+    ),
+    (
+      "switch_at\u{200b}",
+      "ann,2026-10,1,31,no,4",
+      `the heading "switch_at<U+200B>" has to be spelled switch_at`,
+    ),
+  )
+  with_file("{header.trim()},{heading}\n{row}\n", () => {
+    for command in every_command { expect run_command(command) == refused("in: {message}") }
+  })
+}
+
 test "every command refuses a file with an ends_on that isn't a day" with scenarios {
   text = """
     id,first_month,every_months,day,frozen,ends_on
