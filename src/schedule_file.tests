@@ -151,6 +151,30 @@ test "a heading that's nearly ends_on is refused in the same way" {
   }
 }
 
+// Every character up to U+FFFF that can be in a cell, and one in every 251 after that.
+fn cell_characters() -> List<Char> {
+  codes = List.filled_by(0x11_0000, code => code).filter(code => code < 0x1_0000 or code % 251 == 0)
+  codes.filter_map(code => Char.of(u32(code))).filter(c => c is not '\n' | '\r')
+}
+
+test "no character but a letter or a digit makes switch_at or ends_on an ignored column" {
+  (before, after) = each(("", "ends_on"), ("ends", "on"), ("switch_", "at"), ("switch_at", ""))
+  meant = if (before + after).starts_with("e") { "ends_on" } else { "switch_at" }
+  for character in cell_characters() {
+    heading = "{before}{character}{after}"
+    text = "{header.trim()},\"{heading.replace("\"", "\"\"")}\"\n"
+    is_other_word = character is 'a'..='z' | 'A'..='Z' | '0'..='9'
+    if is_other_word or heading.trim_chars(padding) == meant {
+      expect parse(text).is_empty()
+    } else {
+      // The message can be read in full, and doesn't seem to ask for what's there already.
+      message = refusal(text)
+      expect message.bytes.all(byte => byte is ' '..='~')
+      expect message.ends_with("has to be spelled {meant}") and not message.contains("\"{meant}\"")
+    }
+  }
+}
+
 test "a heading that's further from ends_on is an ignored column" {
   heading = each("ends", "end_on", "ends_on2", "ends.on", "ends\ton")
   expect parse("{header.trim()},{heading}\nann,2025-01,1,31,no,2027-03-31")
