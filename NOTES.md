@@ -45,7 +45,7 @@ None.
 - The old module starts from the schedule's first due day, so a 31st that begins in April has already slipped to the 30th.
 - `last-saturday` and `last-sunday` move off the weekend like any other date.
 - Every column and cell of the schedule file is required, apart from `switch_at` and `ends_on`. Other columns are ignored, but no heading may appear twice. One bad row refuses the whole file, and an empty row is skipped.
-- A heading that isn't `switch_at` or `ends_on`, but reads `switchat` or `endson` once A to Z are lowered and its spaces, hyphens and underscores are dropped, refuses the file, even if the real column is there too. Only a line break, or a heading row that isn't CSV, is reported ahead of it.
+- A heading that's nearly `switch_at` or `ends_on` refuses the file, even if the real column is there too. Only a line break, or a heading row that isn't CSV, is reported ahead of it.
 - Spaces and tabs around a cell are ignored, except outside a quoted cell's quotes, where they're refused.
 - An id that begins or ends with any other blank character, such as a no-break space or a zero-width space, is refused.
 - A CR with no LF after it counts as a line break in its cell, and so does a line that ends inside a quote that's never closed. The first such cell is reported, ahead of any other mistake in the file.

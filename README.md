@@ -16,6 +16,8 @@ Put the schedules in a CSV file, such as schedules.csv:
 
 Each row has to be on one line. The file is refused if any cell has a line break in it, even a heading or a real note of several lines in a column that's otherwise ignored. Such a cell can't be told from two stray quotes, such as ditto marks, with customers between them.
 
+Other columns are ignored, apart from the optional `switch_at` and `ends_on`, which are described below. A heading that's nearly one of those refuses the file. That's any other that reads `switchat` or `endson` once A to Z are lowered and everything but a to z and 0 to 9 is dropped. The message shows an unseen character by its code, as in `ends_on<U+00A0>`. Spaces and tabs around a heading are ignored. **A typo such as `end_on` isn't caught,** so that column is ignored, and the ends or switches in it too.
+
 Ids are compared exactly and printed unchanged, so a spreadsheet that opens a report may take one, such as `=1+1`, for a formula.
 
 **One occurrence,** counting from 1. This is its old date if the schedule is frozen or it comes before a [recorded switch](#the-routine), and otherwise its new date. A switch that's only proposed doesn't count, but until one is recorded, an occurrence that's [split by an end](#ending-a-schedule) has its old date.
@@ -92,7 +94,7 @@ In `due`, `dates` and `date`, occurrences before a recorded `switch_at` have the
     bo,recorded,24,23,7,4,2026-10-26,2027-01-29
     cy,frozen,66,51,3,,,
 
-The column is optional, and an empty cell records nothing. The whole file is refused if a `switch_at` isn't a whole number of at least 1, if that occurrence is after the year 9999, or if the schedule is frozen, since freezing it would undo its switch. It's also refused if a heading is nearly `switch_at`, such as `Switch At` or `switchat`, since that column would be ignored.
+The column is optional, and an empty cell records nothing. The whole file is refused if a `switch_at` isn't a whole number of at least 1, if that occurrence is after the year 9999, or if the schedule is frozen, since freezing it would undo its switch. It's also refused if a heading is [nearly](#running-it) `switch_at`, such as `Switch At` or `switchat`.
 
 ## Ending a schedule
 When a customer cancels, keep their row, and put their last day in the optional column `ends_on`. An empty cell means no end.
@@ -119,7 +121,7 @@ An occurrence is *split* if just one of its two dates is after the end. It has t
 
 If the schedule is frozen or has a recorded switch, its dates up to the end stay as they were. `compare` and the three figures in `plan` ignore the end, and a schedule still gets a switch, even one that falls after its end. `record` leaves the `ends_on` cells as they're written, and never adds that column.
 
-The whole file is refused if an `ends_on` is anything but a day as YYYY-MM-DD in the years 1 to 9999, or if a heading is nearly `ends_on`, such as `Ends On`.
+The whole file is refused if an `ends_on` is anything but a day as YYYY-MM-DD in the years 1 to 9999, or if a heading is [nearly](#running-it) `ends_on`, such as `Ends On`.
 
 ## Exit codes
 It exits with 2 for a mistake in the command line or the file, before it prints any report. It exits with 3 if the old module fails or a result can't be written, and the output is then incomplete. `record` and `due` work out their whole answer first, so they print nothing if the old module fails. If the reader of its output goes away, as with `| head`, it ends quietly with 141.
@@ -175,7 +177,7 @@ It's also proved that the program's own Stet code never reads outside a list, an
 - The Python: that it drifts as it always has, does what † assumes, and moves a weekend as the new dates do. So it's only tested that an *old* date is never on a weekend.
 - Reading the command line and the file, and passing on what was read. That includes which day `last-friday` stands for, and which day an `ends_on` cell names.
 - That a line break in a cell is found, so that every customer's line is read as a schedule or the file is refused.
-- That a heading that's nearly `switch_at` or `ends_on` is found. Only capitals, ordinary spaces, hyphens and underscores may differ, so `end_on`, or `ends_on` with a no-break space after it, is an ignored column.
+- That a heading that's nearly `switch_at` or `ends_on` is found.
 - That entering an end changes nothing that `compare` prints, nor anything in `plan` but a proposed switch.
 - That `record` fills in each of `plan`'s switches and keeps every other byte. So it's only tested that `dates` prints the same from its output, and that a second `record` changes nothing.
 - That `due` takes no longer for a schedule that began long ago, once its switch has come.

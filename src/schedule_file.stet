@@ -26,7 +26,16 @@ LineBreakInCell is Shown {
 pub data NearMiss { heading: Text, meant: Text }
 
 NearMiss is Shown {
-  fn text(self) -> Text { "the heading \"{@heading}\" has to be spelled {@meant}" }
+  fn text(self) -> Text {
+    "the heading \"{made_visible(@heading)}\" has to be spelled {@meant}"
+  }
+}
+
+// Writes each character that isn't printable ASCII by its code, as in <U+00A0>.
+fn made_visible(text: Str) -> Text {
+  text.chars
+    .map(c => if c is ' '..='~' { "{c}" } else { "<U+{Int(c).hex(4).upper_ascii()}>" })
+    .join("")
 }
 
 fn leaves_quote_open(line: Str) -> Bool {
@@ -54,15 +63,15 @@ fn headings(text: Str) -> List<Text> {
   reader.row.map(cell => "{cell.trim_chars(padding)}")
 }
 
-fn letters_of(heading: Str) -> Text {
-  heading.lower_ascii().replace(" ", "").replace("-", "").replace("_", "")
+fn letters_and_digits(heading: Str) -> List<u8> {
+  heading.lower_ascii().bytes.filter(byte => byte is 'a'..='z' | '0'..='9')
 }
 
 // Such a column would be ignored like any other, and the switches or ends in it with it.
 fn refuse_near_misses(text: Str) {
   for heading in headings(text) {
     for meant in optional_headings {
-      if heading != meant and letters_of(heading) == letters_of(meant) {
+      if heading != meant and letters_and_digits(heading) == letters_and_digits(meant) {
         fail NearMiss { heading, meant }
       }
     }

@@ -130,7 +130,17 @@ test "a misspelled heading is refused" {
 }
 
 test "a heading that's nearly switch_at is refused, even beside the real one or twice" {
-  heading = each("Switch At", "SWITCH_AT", "switchat", "switch-at", "switch__at", "_s w-itch_at-")
+  heading = each(
+    "Switch At",
+    "SWITCH_AT",
+    "switchat",
+    "switch-at",
+    "switch__at",
+    "_s w-itch_at-",
+    "switch.at",
+    "switch\tat",
+    "switch\u{a0}at",
+  )
   cell = each("{heading}", " \t{heading}\t ", "\" {heading}\"")
   others = header.trim()
   line = each("{others},{cell}", "{cell},{others},switch_at", "{others},{cell},{cell}")
@@ -141,7 +151,16 @@ test "a heading that's nearly switch_at is refused, even beside the real one or 
 }
 
 test "a heading that's nearly ends_on is refused in the same way" {
-  heading = each("Ends On", "ENDS_ON", "endson", "ends-on", "ends__on", "_e n-ds_on-")
+  heading = each(
+    "Ends On",
+    "ENDS_ON",
+    "endson",
+    "ends-on",
+    "ends__on",
+    "_e n-ds_on-",
+    "ends.on",
+    "ends\ton",
+  )
   cell = each("{heading}", " \t{heading}\t ", "\" {heading}\"")
   others = header.trim()
   line = each("{others},{cell}", "{cell},{others},ends_on", "{others},{cell},{cell}")
@@ -170,20 +189,20 @@ test "no character but a letter or a digit makes switch_at or ends_on an ignored
       // The message can be read in full, and doesn't seem to ask for what's there already.
       message = refusal(text)
       expect message.bytes.all(byte => byte is ' '..='~')
-      expect message.ends_with("has to be spelled {meant}") and not message.contains("\"{meant}\"")
+      expect message.ends_with("has to be spelled {meant}")
+        and not message.starts_with("the heading \"{meant}\" ")
     }
   }
 }
 
 test "a heading that's further from ends_on is an ignored column" {
-  heading = each("ends", "end_on", "ends_on2", "ends.on", "ends\ton")
+  heading = each("ends", "end_on", "ends_on2", "ends_on_2", "énds_on")
   expect parse("{header.trim()},{heading}\nann,2025-01,1,31,no,2027-03-31")
     == [schedule_of("2025-01", 1, "31")]
 }
 
 test "any other heading is an ignored column, and a near miss in a row is only a cell" {
-  heading =
-    each("switch", "switch_at2", "switch.at", "switch\tat", "switch\u{a0}at", "ſwitch_at", "_")
+  heading = each("switch", "switch_at2", "ſwitch_at", "_")
   expect parse("{header.trim()},{heading}\nann,2025-01,1,31,no,Switch At")
     == [schedule_of("2025-01", 1, "31")]
 }
