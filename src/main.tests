@@ -611,6 +611,17 @@ test "record adds a missing column to every row, and never writes the file" with
   })
 }
 
+test "an empty row or line may have spaces and tabs, which record keeps" with scenarios {
+  rows = ", , , ,\nann,2026-10,1,31,no\n \t\n\" \",,\t,, \nbo,2026-04,3,last-friday,no\n"
+  filled = ", , , ,,\nann,2026-10,1,31,no,4\n \t\n\" \",,\t,, ,\nbo,2026-04,3,last-friday,no,4\n"
+  with_rows(rows, () => {
+    expect run_command("record in --from 2027-01-06")
+      == CommandResult { stdout: switch_header + filled }
+    write_file("in", switch_header + filled)
+    for command in every_command { expect run_command(command).exit_code == 0 }
+  })
+}
+
 test "record replaces a whole empty cell, and leaves the others as written" with scenarios {
   text = """
     note,switch_at,id,first_month,every_months,day,frozen
