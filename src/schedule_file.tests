@@ -354,6 +354,48 @@ const note_cells: List<Text> = [
 const empty_cells: List<Text> = ["", " ", "\t ", `""`, `" "`]
 const recorded_cells: List<Text> = ["7", "7.0", " 7\t", `"7"`, "007"]
 
+const blank_lines: List<Text> = ["", " ", "\t "]
+
+// These look as if they hold nothing, or are made of what an empty row is made of.
+const nearly_empty_cells: List<Text> = [
+  "x",
+  "\u{a0}",
+  "\u{feff}",
+  "\u{c}",
+  `""""`,
+  `" "" "`,
+  `","`,
+  ` ""`,
+  `"" `,
+]
+
+test "a row is skipped just if it has a cell for each heading and all are empty, or is a blank line" {
+  (other, ending) = (each(empty_cells), each("\n", "\r\n"))
+  for count in 1..=7 {
+    for at in 0..count {
+      for cell in empty_cells + nearly_empty_cells {
+        row = List.filled_by(count, i => if i == at { cell } else { other }).join(",")
+        text = "{header.trim()},note{ending}{row}{ending}ann,2025-01,1,31,no,{ending}"
+        if count == 6 and empty_cells.has(cell) or blank_lines.has(row) {
+          expect parse(text) == [schedule_of("2025-01", 1, "31")]
+        } else {
+          expect refusal(text).ends_with("on line 2")
+        }
+      }
+    }
+  }
+}
+
+test "a line of spaces and tabs may come before the headings, and counts as a line" {
+  start = "{each("", "\u{feff}")}{each(blank_lines)}{each("\n", "\r\n")}"
+  expect with_places("{start}{header}ann,2025-01,1,31,no")
+    == "{start}{switch_header}ann,2025-01,1,31,no,1"
+  expect with_places("{start}{switch_header}ann,2025-01,1,31,no,")
+    == "{start}{switch_header}ann,2025-01,1,31,no,1"
+  expect parse("{start}{header.trim()},Ends On\n") fails NearMiss { .. }
+  expect refusal("{start}{header} \n, , , ,\n,2025-01,1,31,no") == "id: can't be blank, on line 5"
+}
+
 type RowKind = undecided | frozen | recorded | empty_cells | blank
 type Column = Int where 0 <= it <= 7
 
@@ -385,10 +427,19 @@ test "filling in changes nothing but empty or missing switch_at cells" (
     ending = if row.is_crlf { "\r\n" } else { "\n" }
     given.add(ending)
     expected.add(ending)
-    if row.kind is :blank { continue }
+    if row.kind is :blank {
+      given.add(pick(blank_lines, row.spelling))
+      expected.add(pick(blank_lines, row.spelling))
+      continue
+    }
 
     var cells: List<Text> = ["", `""`, "", "", "", "", ""], before = "", after = ""
-    if row.kind is not :empty_cells {
+    if row.kind is :empty_cells {
+      cells[0] = pick(empty_cells, row.first_note)
+      cells[6] = pick(empty_cells, row.last_note)
+      if column is not none { before = pick(empty_cells, row.spelling) }
+      after = before
+    } else {
       place += 1
       frozen = if row.kind is :frozen { "Y" } else { "no" }
       (first, last) = (pick(note_cells, row.first_note), pick(note_cells, row.last_note))
