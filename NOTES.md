@@ -21,6 +21,7 @@ None.
 15. If my schedule has no end, my answers are the same as in a file with no `ends_on` column.
 16. A proposed switch leaves me exactly the occurrence numbers that my old dates would have given me by my end.
 17. With no switch recorded, `date` and `dates` agree on which of my occurrences come after my end.
+18. A row is skipped only if all of its cells are empty.
 
 ## Other rules
 - With no recorded switch, `date` gives the new date unless the schedule is frozen or the occurrence is split.
@@ -40,11 +41,12 @@ None.
 - If the old module ever gives an occurrence before a recorded switch a date on or after the switch's new one, the command stops with 3, to keep rule 3. Today's module never does.
 - `due` asks the old module only about a schedule that has an old date in one of the months that it lists, up to the month of that schedule's end. If an old date were ever outside its own month, `due` would stop with 3, to keep rule 9. Today's module never gives one.
 - `record` asks the old module only about a schedule that isn't frozen and has no recorded switch.
-- `record` adds a missing `switch_at` column even if nobody gets a switch. A cell of only spaces or tabs, in quotes or not, is empty.
+- `record` adds a missing `switch_at` column even if nobody gets a switch. It adds that cell to an empty row too, but not to a blank line.
 - `compare` and `plan` show a frozen schedule's differences too, to say what unfreezing would change.
 - The old module starts from the schedule's first due day, so a 31st that begins in April has already slipped to the 30th.
 - `last-saturday` and `last-sunday` move off the weekend like any other date.
-- Every column and cell of the schedule file is required, apart from `switch_at` and `ends_on`. Other columns are ignored, but no heading may appear twice. One bad row refuses the whole file, and an empty row is skipped.
+- Every column and cell of the schedule file is required, apart from `switch_at` and `ends_on`. Other columns are ignored, but no heading may appear twice. One bad row refuses the whole file.
+- A cell of only spaces or tabs, in quotes or not, is empty. A row of those is skipped if it has one for each heading, and is otherwise refused. A line of only spaces and tabs is a blank line, and is skipped even before the headings.
 - A heading that's nearly `switch_at` or `ends_on` refuses the file, even if the real column is there too. Only a line break, or a heading row that isn't CSV, is reported ahead of it.
 - Spaces and tabs around a cell are ignored, except outside a quoted cell's quotes, where they're refused.
 - An id that begins or ends with any other blank character, such as a no-break space or a zero-width space, is refused.

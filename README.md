@@ -14,7 +14,7 @@ Put the schedules in a CSV file, such as schedules.csv:
 
 `day` is 1 to 31, `last-weekday` (the last day from Monday to Friday), or `last-monday` to `last-sunday`. A month that's too short uses its last day. A date on a weekend moves to Monday, or back to Friday if Monday is in the next month. A `frozen` schedule keeps its old dates.
 
-Each row has to be on one line. The file is refused if any cell has a line break in it, even a heading or a real note of several lines in a column that's otherwise ignored. Such a cell can't be told from two stray quotes, such as ditto marks, with customers between them.
+Blank lines and rows of empty cells are skipped, even if they have spaces or tabs in them. Each row has to be on one line. The file is refused if any cell has a line break in it, even a heading or a real note of several lines in a column that's otherwise ignored. Such a cell can't be told from two stray quotes, such as ditto marks, with customers between them.
 
 Other columns are ignored, apart from the optional `switch_at` and `ends_on`, which are described below. A heading that's nearly one of those refuses the file. That's any other that reads `switchat` or `endson` once A to Z are lowered and everything but a to z and 0 to 9 is dropped. The message shows an unseen character by its code, as in `ends_on<U+00A0>`. Spaces and tabs around a heading are ignored. **A typo such as `end_on` isn't caught,** so that column is ignored, and the ends or switches in it too.
 
@@ -177,6 +177,7 @@ It's also proved that the program's own Stet code never reads outside a list, an
 - The Python: that it drifts as it always has, does what † assumes, and moves a weekend as the new dates do. So it's only tested that an *old* date is never on a weekend.
 - Reading the command line and the file, and passing on what was read. That includes which day `last-friday` stands for, and which day an `ends_on` cell names.
 - That a line break in a cell is found, so that every customer's line is read as a schedule or the file is refused.
+- That a row is skipped only if all of its cells are empty.
 - That a heading that's nearly `switch_at` or `ends_on` is found.
 - That entering an end changes nothing that `compare` prints, nor anything in `plan` but a proposed switch.
 - That `record` fills in each of `plan`'s switches and keeps every other byte. So it's only tested that `dates` prints the same from its output, and that a second `record` changes nothing.

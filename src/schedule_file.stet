@@ -57,6 +57,26 @@ fn refuse_line_breaks(text: Str) {
   }
 }
 
+// Whether every cell on this line is empty, however many there are.
+fn is_empty_row(line: Str) -> Bool {
+  // This spares reading each row twice.
+  if line.bytes.any(byte => byte.is_digit()) { return false }
+  rows = csv.rows(line.trim_suffix("\r"), ',') catch _ { return false }
+  rows.all(cells => cells.all(cell => cell.trim_chars(padding).is_empty()))
+}
+
+// The CSV library skips an empty row or a blank line only if it has no spaces or tabs, so this
+// takes them out. Every line keeps its number and its count of cells.
+fn unpad_empty_rows(text: Str) -> Text {
+  text.split('\n')
+    .map(line => if is_empty_row(line) {
+      line.replace(" ", "").replace("\t", "")
+    } else {
+      "{line}"
+    })
+    .join("\n")
+}
+
 fn headings(text: Str) -> List<Text> {
   var reader = csv.reader(text, ',')
   if not reader.next() { return [] }
@@ -92,7 +112,9 @@ pub fn parse(text: Str) -> List<Schedule> {
 
   // A row that was dropped would skip all of them.
   claim before csv.decode<Schedule>(given, _, _) {
-    given == text and refuse_line_breaks(text) returned _ and refuse_near_misses(text) returned _
+    given == unpad_empty_rows(text)
+      and refuse_line_breaks(text) returned _
+      and refuse_near_misses(given) returned _
   }
 
   claim if succeeds {
@@ -108,9 +130,10 @@ pub fn parse(text: Str) -> List<Schedule> {
   }
 
   refuse_line_breaks(text)
-  refuse_near_misses(text)
+  unpadded = unpad_empty_rows(text)
+  refuse_near_misses(unpadded)
   options = csv.RecordOptions { allow_missing: optional_headings, trim_cells: true }
-  schedules = csv.decode<Schedule>(text, ',', options)
+  schedules = csv.decode<Schedule>(unpadded, ',', options)
   var ids = Set<Text>()
   for at, schedule in schedules {
     invariant every id: Text {
@@ -155,8 +178,9 @@ fn fill_cell(line: Str, column: Size?, value: Str) -> Text {
 }
 
 fn fill_in(text: Str, schedules: [Schedule]) -> Text {
-  column = headings(text).find(switch_heading)
-  var reader = csv.reader(text, ','), values_by_line = Map<Int, Text>(), schedule_index = 0
+  unpadded = unpad_empty_rows(text)
+  column = headings(unpadded).find(switch_heading)
+  var reader = csv.reader(unpadded, ','), values_by_line = Map<Int, Text>(), schedule_index = 0
   if reader.next() { values_by_line[reader.line] = switch_heading }
   while reader.next() {
     var value = ""

@@ -379,7 +379,7 @@ test "a row is skipped just if it has a cell for each heading and all are empty,
         if count == 6 and empty_cells.has(cell) or blank_lines.has(row) {
           expect parse(text) == [schedule_of("2025-01", 1, "31")]
         } else {
-          expect refusal(text).ends_with("on line 2")
+          expect refusal(text).contains(", on line 2")
         }
       }
     }
