@@ -40,6 +40,7 @@ None.
 - `due` refuses any schedule that's neither frozen nor has a recorded switch, even one that has ended or has no safe switch.
 - If the old module ever gives an occurrence before a recorded switch a date on or after the switch's new one, the command stops with 3, to keep rule 3. Today's module never does.
 - `due` asks the old module only about a schedule that has an old date in one of the months that it lists, up to the month of that schedule's end. If an old date were ever outside its own month, `due` would stop with 3, to keep rule 9. Today's module never gives one.
+- `compare`, `plan` and `dates` ask the old module about every schedule. `date` asks it only for an old date that it would give, even one that's then refused as after the end, or to find whether the occurrence is split.
 - `record` asks the old module only about a schedule that isn't frozen and has no recorded switch.
 - `record` adds a missing `switch_at` column even if nobody gets a switch. It adds that cell to an empty row too, but not to a blank line.
 - `compare` and `plan` show a frozen schedule's differences too, to say what unfreezing would change.

@@ -124,7 +124,7 @@ If the schedule is frozen or has a recorded switch, its dates up to the end stay
 The whole file is refused if an `ends_on` is anything but a day as YYYY-MM-DD in the years 1 to 9999, or if a heading is [nearly](#running-it) `ends_on`, such as `Ends On`.
 
 ## Exit codes
-It exits with 2 for a mistake in the command line or the file, before it prints any report. It exits with 3 if the old module fails or a result can't be written, and the output is then incomplete. `record` and `due` work out their whole answer first, so they print nothing if the old module fails. If the reader of its output goes away, as with `| head`, it ends quietly with 141.
+It exits with 2 for a mistake in the command line or the file, before it prints any report. It exits with 3 if the old module fails or a result can't be written, and the output is then incomplete. `record` and `due` work out their whole answer first, so they print nothing if the old module fails. An old module that's gone or can't be loaded fails in that way too, but only for a command that needs an old date. If the reader of its output goes away, as with `| head`, it ends quietly with 141.
 
 ## How sure it is
 ### Proved
@@ -175,6 +175,7 @@ It's also proved that the program's own Stet code never reads outside a list, an
 
 ### Only tested
 - The Python: that it drifts as it always has, does what † assumes, and moves a weekend as the new dates do. So it's only tested that an *old* date is never on a weekend.
+- That a command that needs no old date works when the old module can't be loaded, and that any other exits with 3.
 - Reading the command line and the file, and passing on what was read. That includes which day `last-friday` stands for, and which day an `ends_on` cell names.
 - That a line break in a cell is found, so that every customer's line is read as a schedule or the file is refused.
 - That a row is skipped only if all of its cells are empty.
