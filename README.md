@@ -117,6 +117,8 @@ They have no occurrence after that day, and one on the day itself still counts. 
 
 An occurrence is *split* if just one of its two dates is after the end. It has to keep its old date, or the changeover would skip or add it. So where the switch would come at or before a split occurrence, `plan`, `record` and `dates` put it right after that one, even beyond the first year or the report. If that's after 9999, there's no safe switch. For example, ann's 6th has the old date March 29 and the new date March 31. With the end 2027-03-30 and no switch yet, `plan` proposes 7 in place of 4. Until a switch is recorded, `date` also gives a split occurrence its old date, or refuses it if that's after the end.
 
+To find a split occurrence, the old module has to step through every date until the end. That's never needed for an end on a month's last day, so 9999-12-31 costs nothing. But 9999-12-30 takes about a fifth of a second for each monthly customer who has no switch yet.
+
 **An end that's entered later doesn't move a recorded switch,** so that customer can still lose or gain a last occurrence. With the switch 4 recorded and then the end 2027-03-30, ann gets nothing in March.
 
 If the schedule is frozen or has a recorded switch, its dates up to the end stay as they were. `compare` and the three figures in `plan` ignore the end, and a schedule still gets a switch, even one that falls after its end. `record` leaves the `ends_on` cells as they're written, and never adds that column.
@@ -147,7 +149,7 @@ These rules are proved for every schedule, with two gaps that are [only tested](
 
 **Proposed switches,** for a schedule that isn't frozen and has none recorded
 - A proposed switch is safe: it moves no date that's before `--from`, moves none to before `--from`, and keeps the dates in order. For one that's beyond the report, that assumes †.
-- It's the safe one in the first year that moves by the fewest days, and the earliest of those, or else the one right after a split occurrence, if that's later. If that year has a safe one, a switch is proposed, unless the last occurrence by 9999 is split.
+- It's the safe one in the first year that moves by the fewest days, and the earliest of those, or else the one right after a split occurrence, if that's later. If that year has a safe one, a switch is proposed, unless the last occurrence by 9999 is split. That the split occurrence is found assumes †.
 - It leaves the customer just the occurrences that their old dates would have given them by their end. †
 - There is a safe one if any occurrence is left after both `--from`'s month and any split occurrence. A schedule that has none doesn't get one from a later `--from`. †
 - `--years` doesn't change the switch, and recording it doesn't change `dates` for that `--from`. †
