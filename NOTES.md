@@ -46,12 +46,13 @@ None.
 - `compare` and `plan` show a frozen schedule's differences too, to say what unfreezing would change.
 - The old module starts from the schedule's first due day, so a 31st that begins in April has already slipped to the 30th.
 - `last-saturday` and `last-sunday` move off the weekend like any other date.
-- Every column and cell of the schedule file is required, apart from `switch_at` and `ends_on`. Other columns are ignored, but no heading may appear twice. One bad row refuses the whole file.
+- Every column and cell of the schedule file is required, apart from `switch_at` and `ends_on`. Other columns are ignored. One bad row refuses the whole file.
+- No heading but an empty one may appear twice. Ignored headings that differ in the spaces or tabs around them, such as `note` and ` note`, are accepted together, but no customer's row is read with two of a column that's used.
 - A cell of only spaces or tabs, in quotes or not, is empty. A row of those is skipped if it has one for each heading, and is otherwise refused. A line of only spaces and tabs is a blank line, and is skipped even before the headings.
 - A heading that's nearly `switch_at` or `ends_on` refuses the file, even if the real column is there too. Only a line break, or a heading row that isn't CSV, is reported ahead of it.
 - Spaces and tabs around a cell are ignored, except outside a quoted cell's quotes, where they're refused.
 - An id that begins or ends with any other blank character, such as a no-break space or a zero-width space, is refused.
-- A CR with no LF after it counts as a line break in its cell, and so does a line that ends inside a quote that's never closed. The first such cell is reported, ahead of any other mistake in the file.
+- A CR with no LF after it counts as a line break in its cell, and so does a line that ends inside a quote that's never closed. The first one that's found is reported ahead of any other mistake in the file. A quote that's left open isn't found if a misplaced quote comes before it on its line, and the file is refused all the same.
 - `frozen` is yes or no, and also takes y/n, true/false, t/f, on/off and 1/0, in any case.
 - `every_months` and `switch_at` may be written as a spreadsheet writes a whole number, such as 4.0. But `ends_on` is only YYYY-MM-DD, and is refused with a time after it, even midnight.
 - Dates run from the year 1 to the year 9999. A `--from` before the year 1 is refused, and so is one that `--years` takes past 9999. For `record`, that's any day in 9999.
