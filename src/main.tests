@@ -1174,3 +1174,101 @@ test "with no switch recorded, date and dates agree on what comes after the end"
     }
   })
 }
+
+test "compare goes past an end, and shows a frozen schedule's differences too" with scenarios {
+  text = """
+    id,first_month,every_months,day,frozen,ends_on
+    amy,2027-11,1,30,no,2027-12-31
+    "Lee, Bo",2027-10,2,last-weekday,yes,
+    sam,2027-11,2,last-monday,no,
+    """
+  with_file("{text}\n", () => {
+    expect run_command("compare in --from 2027-03-01 --years 1") == printed("""
+      id,number,old_date,new_date,shift_days
+      amy,1,2027-11-30,2027-11-30,0
+      amy,2,2027-12-30,2027-12-30,0
+      amy,3,2028-01-31,2028-01-31,0
+      amy,4,2028-02-29,2028-02-29,0
+      amy,5,2028-03-29,2028-03-30,1
+      "Lee, Bo",1,2027-10-29,2027-10-29,0
+      "Lee, Bo",2,2027-12-29,2027-12-31,2
+      "Lee, Bo",3,2028-02-29,2028-02-29,0
+      sam,1,2027-11-29,2027-11-29,0
+      sam,2,2028-01-31,2028-01-31,0
+      sam,3,2028-03-29,2028-03-27,-2
+      """)
+  })
+}
+
+test "plan looks five years ahead by default, and takes other words for frozen" with scenarios {
+  rows = """
+    leap,2024-02,12,29,off
+    ice,2024-02,12,29,TRUE
+    late,2040-01,1,last-sunday,0
+    once,2020-01,100000,15,f
+    """
+  with_rows("{rows}\n", () => {
+    expect run_command("plan in --from 2027-01-06") == printed("""
+      id,action,compared,differing,max_shift_days,switch_at,last_old_date,first_new_date
+      leap,switch,8,1,1,4,2026-02-27,2027-02-26
+      ice,frozen,8,1,1,,,
+      late,switch,1,0,0,1,,2040-01-30
+      once,no_safe_switch,1,0,0,,,
+      """)
+  })
+}
+
+test "due lists February 29 in a leap year, unless the schedule is frozen" with scenarios {
+  with_file("\u{feff} \t\n{switch_header}leap,2024-02,12,29,no,4\nice,2024-02,12,29,yes,", () => {
+    expect run_command("due in --first 2028-02-28 --last 2028-02-29") == printed("""
+      date,id,number,source,next_date
+      2028-02-28,ice,5,old_module,2029-02-28
+      2028-02-29,leap,5,schedule,2029-02-28
+      """)
+  })
+}
+
+test "record ignores a column whose heading is a typo for ends_on" with scenarios {
+  text = """
+    id,first_month,every_months,day,frozen,end_on
+    ann,2026-10,1,31,no,2027-03-30
+    once,2020-01,100000,15,no,
+    bo,2026-04,3,last-friday,no,soon
+    """
+  stdout = """
+    id,first_month,every_months,day,frozen,end_on,switch_at
+    ann,2026-10,1,31,no,2027-03-30,4
+    once,2020-01,100000,15,no,,
+    bo,2026-04,3,last-friday,no,soon,4
+    """
+  with_file(text, () => {
+    expect run_command("record in --from 2027-01-06") == CommandResult { stdout }
+  })
+}
+
+test "an id that's repeated with spaces around it is refused, but not in another case"
+    with scenarios {
+  with_rows("ann,2026-10,1,31,no\nAnn,2026-10,1,15,no\n ann ,2027-01,1,1,yes\n", () => {
+    expect run_command("plan in --from 2027-01-06")
+      == refused("in: more than one schedule has the id ann")
+  })
+}
+
+test "date doesn't find an id in another case" with scenarios {
+  with_rows("ann,2026-10,1,31,no\n", () => {
+    expect run_command("date in Ann 1") == refused("no schedule has the id Ann")
+  })
+}
+
+test "date refuses the first occurrence after the year 9999" with scenarios {
+  with_rows("zed,9999-11,1,15,no\n", () => {
+    expect run_command("date in zed 3") == refused("zed: occurrence 3 is after the year 9999")
+  })
+}
+
+test "an empty row with too few cells is refused" with scenarios {
+  with_rows("ann,2026-10,1,31,no\n, ,\n", () => {
+    expect run_command("dates in --from 2027-01-06")
+      == refused("in: a row has a different number of cells than the header, on line 3")
+  })
+}
