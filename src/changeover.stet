@@ -12,11 +12,9 @@ import ./schedule { Number, Schedule, last_month }
 
 part changeover_lemmas
 
-pub type Decision =
-  | switch_at(Size)  // The index of the first occurrence that has its new date, compared or not.
-  | recorded(Size)   // The same, from the file.
-  | frozen
-  | no_safe_switch
+// A switch is the number of the first occurrence that has its new date, as in the file. It may be
+// past the end of the comparison.
+pub type Decision = proposed(Number) | recorded(Number) | frozen | no_safe_switch
 
 pub type Changeover {
   pub readonly comparison: Comparison,
@@ -24,79 +22,79 @@ pub type Changeover {
   pub readonly decision: Decision,
 }
   claim (@decision is :frozen) == @comparison.schedule.is_frozen
-  claim if @decision is :switch_at(index) {
-    index < @comparison.schedule.count_through(last_month)
-      and if index < @comparison.size() { is_safe(@comparison, @from, index) }
+  claim if @decision is :proposed(number) {
+    number <= @comparison.schedule.count_through(last_month)
+      and if number <= @comparison.size() { is_safe(@comparison, @from, number) }
   }
 
   claim (@decision is :recorded(_)) == (@comparison.schedule.switch_at is not none)
-  claim if @decision is :recorded(index) {
-    @comparison.schedule.switch_at == index + 1
-      and if 0 < index < @comparison.size() {
-        @comparison.old_dates[index - 1] < @comparison.new_dates[index]
+  claim if @decision is :recorded(number) {
+    @comparison.schedule.switch_at == number
+      and if 1 < number <= @comparison.size() {
+        @comparison.old_date(number - 1) < @comparison.new_date(number)
       }
   }
 
 // Whether this occurrence can be the first to have its new date.
-fn is_safe(comparison: Comparison, from: Date, index: Int) -> Bool {
-  require 0 <= index < comparison.size()
+fn is_safe(comparison: Comparison, from: Date, number: Int) -> Bool {
+  require 1 <= number <= comparison.size()
 
   // It's safe just when no harm comes of it: nothing that gets a new date has happened already or
   // lands in the past, and everything that keeps its old date comes before the first new one.
-  claim result == every i in 0..comparison.size() {
-    if i >= index {
-      comparison.old_dates[i] >= from and comparison.new_dates[i] >= from
+  claim result == every other in 1..=comparison.size() {
+    if other >= number {
+      comparison.old_date(other) >= from and comparison.new_date(other) >= from
     } else {
-      comparison.old_dates[i] < comparison.new_dates[index]
+      comparison.old_date(other) < comparison.new_date(number)
     }
   }
 
-  new_date = comparison.new_dates[index]
-  has_not_happened = comparison.old_dates[index] >= from
-  follows_previous = index == 0 or comparison.old_dates[index - 1] < new_date
+  new_date = comparison.new_date(number)
+  has_not_happened = comparison.old_date(number) >= from
+  follows_previous = number == 1 or comparison.old_date(number - 1) < new_date
   has_not_happened and new_date >= from and follows_previous
 }
 
 // Among the first `count` occurrences, finds the safe one whose date moves least, and the earliest
 // of those. Where it doesn't move at all, the customer sees no unusual gap on either side of it.
-fn best_switch(comparison: Comparison, from: Date, count: Size) -> Size? {
+fn best_switch(comparison: Comparison, from: Date, count: Size) -> Number? {
   require count <= comparison.size()
-  claim if result is some(best) { best < count and is_safe(comparison, from, best) }
-  claim every i in 0..count {
-    if is_safe(comparison, from, i) {
+  claim if result is some(best) { best <= count and is_safe(comparison, from, best) }
+  claim every other in 1..=count {
+    if is_safe(comparison, from, other) {
       result is some(best)
-        and comparison.distance(best) <= comparison.distance(i)
-        and (best <= i or comparison.distance(best) < comparison.distance(i))
+        and comparison.distance(best) <= comparison.distance(other)
+        and (best <= other or comparison.distance(best) < comparison.distance(other))
     }
   }
 
-  var best: Size? = none
-  for index in 0..count {
-    if not is_safe(comparison, from, index) { continue }
-    if best is some(earlier) and comparison.distance(earlier) <= comparison.distance(index) {
+  var best: Number? = none
+  for number in 1..count + 1 {  // With ..=, the claims would need an invariant.
+    if not is_safe(comparison, from, number) { continue }
+    if best is some(earlier) and comparison.distance(earlier) <= comparison.distance(number) {
       continue
     }
 
-    best = index
+    best = number
   }
 
   best
 }
 
 // Whether this occurrence is safe to switch at, and in the year that's searched.
-spec fn is_candidate(comparison: Comparison, from: Date, index: Int) -> Bool {
-  0 <= index < comparison.size()
-    and is_reached(comparison.schedule, index + 1, from, 1)
-    and is_safe(comparison, from, index)
+spec fn is_candidate(comparison: Comparison, from: Date, number: Int) -> Bool {
+  1 <= number <= comparison.size()
+    and is_reached(comparison.schedule, number, from, 1)
+    and is_safe(comparison, from, number)
 }
 
 // Whether this is the first year's best switch: no other moves less, or as little and comes
 // earlier.
 spec fn is_best(comparison: Comparison, from: Date, best: Int) -> Bool {
-  is_candidate(comparison, from, best) and every i in 0..comparison.size() {
-    if is_candidate(comparison, from, i) {
-      comparison.distance(best) < comparison.distance(i)
-        or comparison.distance(best) == comparison.distance(i) and best <= i
+  is_candidate(comparison, from, best) and every other in 1..=comparison.size() {
+    if is_candidate(comparison, from, other) {
+      comparison.distance(best) < comparison.distance(other)
+        or comparison.distance(best) == comparison.distance(other) and best <= other
     }
   }
 }
@@ -112,7 +110,7 @@ spec fn is_split_of(split: Number?, schedule: Schedule, old_dates: [Date]) -> Bo
 spec fn can_follow(comparison: Comparison, split: Number?) -> Bool {
   split is not some(number)
     or number >= comparison.size()
-    or comparison.old_dates[number - 1] < comparison.new_dates[number]
+    or comparison.old_date(number) < comparison.new_date(number + 1)
 }
 
 // Returns the number of the split occurrence, if there is one. If its old date weren't in its own
@@ -147,9 +145,18 @@ fn find_split(comparison: Comparison) -> Number? {
   if schedule.is_split(number, old_date) { number } else { none }
 }
 
+// A split occurrence has to keep its old date, or the customer would lose or gain it, so the switch
+// comes after that however far off it is.
+fn wait_for_split(schedule: Schedule, best: Number, split: Number?) -> Decision {
+  match split {
+    some(number) if number >= schedule.count_through(last_month) => :no_safe_switch
+    some(number) => :proposed(max(best, number + 1))
+    none => :proposed(best)
+  }
+}
+
 // Only the period's first year is searched, so that the drift ends soon, and so that reports over
-// different numbers of years agree on the switch. But a split occurrence has to keep its old date,
-// or the customer would lose or gain it, so the switch waits for that however far off it is.
+// different numbers of years agree on the switch.
 fn Changeover.propose(take comparison: Comparison, period: Period, split: Number?) -> Changeover {
   require comparison.size() == period.count(comparison.schedule)
   require comparison.schedule.switch_at is none
@@ -161,15 +168,16 @@ fn Changeover.propose(take comparison: Comparison, period: Period, split: Number
   // split.
   claim if result.decision is :no_safe_switch {
     split is some(number) and number >= result.comparison.schedule.count_through(last_month)
-      or every i in 0..result.comparison.size() {
-        not is_candidate(result.comparison, period.from, i)
+      or every other in 1..=result.comparison.size() {
+        not is_candidate(result.comparison, period.from, other)
       }
   }
 
   // The switch is the first year's best, or right after the split occurrence if that's later.
-  claim if result.decision is :switch_at(index) {
-    any best in 0..result.comparison.size() {
-      is_best(result.comparison, period.from, best) and index == max(best, split else 0)
+  claim if result.decision is :proposed(number) {
+    any best in 1..=result.comparison.size() {
+      is_best(result.comparison, period.from, best)
+        and number == if split is some(last_old) { max(best, last_old + 1) } else { best }
     }
   }
 
@@ -177,12 +185,7 @@ fn Changeover.propose(take comparison: Comparison, period: Period, split: Number
   decision: Decision = if comparison.schedule.is_frozen {
     :frozen
   } else if best_switch(comparison, period.from, count) is some(best) {
-    index = max(best, split else 0)  // An occurrence's number is the next one's index.
-    if index < comparison.schedule.count_through(last_month) {
-      :switch_at(index)
-    } else {
-      :no_safe_switch
-    }
+    wait_for_split(comparison.schedule, best, split)
   } else {
     :no_safe_switch
   }
@@ -204,17 +207,17 @@ fn Changeover.keep_recorded(
   // A recorded switch is only turned down if it would put the dates out of order.
   claim if fails {
     given = old comparison
-    any i in 0..given.size() {
-      given.schedule.keeps_old_date(i + 1) and given.schedule.is_past_switch(given.old_dates[i])
+    any other in 1..=given.size() {
+      given.schedule.keeps_old_date(other) and given.schedule.is_past_switch(given.old_date(other))
     }
   }
 
-  old_count = min(number - 1, comparison.size())
-  if old_count > 0 and comparison.schedule.is_past_switch(comparison.old_dates[old_count - 1]) {
+  last_old = min(number - 1, comparison.size())
+  if last_old >= 1 and comparison.schedule.is_past_switch(comparison.old_date(last_old)) {
     fail LegacyError.past_switch
   }
 
-  Changeover { comparison, from: period.from, decision: :recorded(number - 1) }
+  Changeover { comparison, from: period.from, decision: :recorded(number) }
 }
 
 // Keeps a recorded switch, and otherwise proposes one.
@@ -242,16 +245,20 @@ pub fn Changeover.of(take comparison: Comparison, period: Period) -> Changeover 
   Changeover.propose(comparison, period, split)
 }
 
-// Returns the schedule with its proposed switch recorded, if it has one.
-pub fn Changeover.recorded_schedule(self) -> Schedule {
-  claim if @decision is :switch_at(index) {
-    result == Schedule { ..@comparison.schedule, switch_at: index + 1 }
+// Returns the switch, whether it's proposed or recorded.
+pub fn Changeover.switch_number(self) -> Number? {
+  if @decision is :proposed(number) | :recorded(number) { number } else { none }
+}
+
+// Returns the schedule as it would be with its switch in the file, even if that's only proposed.
+pub fn Changeover.schedule_with_switch(self) -> Schedule {
+  claim if @decision is :proposed(number) {
+    result == Schedule { ..@comparison.schedule, switch_at: number }
   } else {
     result == @comparison.schedule
   }
 
-  :switch_at(index) = @decision else return @comparison.schedule
-  Schedule { ..@comparison.schedule, switch_at: index + 1 }
+  Schedule { ..@comparison.schedule, switch_at: @switch_number() }
 }
 
 pub type Source = old_module | schedule
@@ -274,7 +281,7 @@ pub fn Changeover.occurrences(self) -> List<Occurrence> {
 
   // From the switch on, the dates come from the original schedule. The rest are the old ones.
   claim every i in 0..result.size {
-    if @decision is :switch_at(first) | :recorded(first) and i >= first {
+    if @decision is :proposed(first) | :recorded(first) and result[i].number >= first {
       result[i].source == :schedule and @comparison.schedule.new_date(i + 1) == result[i].date
     } else {
       result[i].source == :old_module and result[i].date == @comparison.old_dates[i]
@@ -304,16 +311,16 @@ pub fn Changeover.occurrences(self) -> List<Occurrence> {
     }
   }
 
-  List.filled_by(@comparison.size(), index => @occurrence(index))
+  List.filled_by(@comparison.size(), index => @occurrence(index + 1))
 }
 
-fn Changeover.occurrence(self, index: Int) -> Occurrence {
-  require 0 <= index < @comparison.size()
+fn Changeover.occurrence(self, number: Int) -> Occurrence {
+  require 1 <= number <= @comparison.size()
 
-  (id, number) = (@comparison.schedule.id, index + 1)
-  if @decision is :switch_at(first) | :recorded(first) and index >= first {
-    Occurrence { id, number, date: @comparison.new_dates[index], source: :schedule }
+  id = @comparison.schedule.id
+  if @switch_number() is some(first) and number >= first {
+    Occurrence { id, number, date: @comparison.new_date(number), source: :schedule }
   } else {
-    Occurrence { id, number, date: @comparison.old_dates[index], source: :old_module }
+    Occurrence { id, number, date: @comparison.old_date(number), source: :old_module }
   }
 }

@@ -8,39 +8,38 @@ fn changeover_of(schedule: Schedule, from: Str, years: Int = 1) -> Changeover {
   Changeover.of(Comparison.of(schedule, period), period)
 }
 
-// The number of the first occurrence that has its new date.
-fn switch_number(schedule: Schedule, from: Str, years: Int = 1) -> Int? {
-  :switch_at(index) = changeover_of(schedule, from, years).decision else return none
-  index + 1
+fn proposed_switch(schedule: Schedule, from: Str, years: Int = 1) -> Int? {
+  :proposed(number) = changeover_of(schedule, from, years).decision else return none
+  number
 }
 
 test "a schedule that never drifted switches at its next occurrence, even on the day itself" {
-  expect switch_number(schedule_of("2026-01", 1, "6"), "2027-01-06") == 13
-  expect switch_number(schedule_of("2026-01", 1, "6"), "2027-01-07") == 14
+  expect proposed_switch(schedule_of("2026-01", 1, "6"), "2027-01-06") == 13
+  expect proposed_switch(schedule_of("2026-01", 1, "6"), "2027-01-07") == 14
 }
 
 test "a schedule that hasn't begun switches at its first occurrence" {
-  expect switch_number(schedule_of("2040-01", 1, "31"), "2027-01-06") == 1
+  expect proposed_switch(schedule_of("2040-01", 1, "31"), "2027-01-06") == 1
 }
 
 // The old date is stuck on the 28th, and Sunday, November 30 moves the new one there too.
 test "a schedule that has drifted waits for its two dates to agree" {
-  expect switch_number(schedule_of("2025-01", 1, "31"), "2025-09-01", each(1, 50)) == 11
+  expect proposed_switch(schedule_of("2025-01", 1, "31"), "2025-09-01", each(1, 50)) == 11
 }
 
 // The old date is Monday the 29th, the new one is Wednesday the 31st, and there's no other choice.
 test "if the dates don't agree within a year, the closest are taken" {
-  expect switch_number(schedule_of("2026-02", 13, "31"), "2027-01-06", each(1, 50)) == 2
+  expect proposed_switch(schedule_of("2026-02", 13, "31"), "2027-01-06", each(1, 50)) == 2
 }
 
 test "an occurrence that had its old date before the changeover isn't the switch" {
-  expect switch_number(schedule_of("2026-02", 13, "31"), "2027-03-30") == 3
+  expect proposed_switch(schedule_of("2026-02", 13, "31"), "2027-03-30") == 3
 }
 
 // The old date is Monday, January 31, 2028, and the new one is Friday the 28th.
 test "an occurrence whose new date has passed isn't the switch" {
-  expect switch_number(schedule_of("2026-07", 18, "last-friday"), "2028-01-28") == 2
-  expect switch_number(schedule_of("2026-07", 18, "last-friday"), "2028-01-29") == 3
+  expect proposed_switch(schedule_of("2026-07", 18, "last-friday"), "2028-01-28") == 2
+  expect proposed_switch(schedule_of("2026-07", 18, "last-friday"), "2028-01-29") == 3
 }
 
 test "a frozen schedule doesn't switch" {
@@ -61,13 +60,16 @@ test "there's no safe switch if no occurrence is left in the calendar" {
 // Her 30th has the old date March 28, 2029 and the new date March 30.
 test "the switch waits for a split occurrence, whether or not the report reaches it" {
   (end, number) = each(("2029-03-27", 4), ("2029-03-28", 31), ("2029-03-29", 31), ("2029-03-30", 4))
-  expect switch_number(with_end(schedule_of("2026-10", 1, "31"), end), "2027-01-06", each(1, 2, 3))
-    == number
+  expect proposed_switch(
+    with_end(schedule_of("2026-10", 1, "31"), end),
+    "2027-01-06",
+    each(1, 2, 3),
+  ) == number
 }
 
 test "the old module is asked for no more dates if the end is a month's last day" {
   leaving = with_end(schedule_of("2026-10", 1, "31"), each("9999-12-31", "2099-02-28"))
-  expect switch_number(leaving, "2027-01-06") == 4
+  expect proposed_switch(leaving, "2027-01-06") == 4
   expect Legacy.occurrences.calls.map(call => call.args.count) == [16]
 }
 
@@ -101,7 +103,7 @@ test "on any day, a schedule can switch, and each occurrence is served once" (
   schedule = schedule_of("2024-{first.zero_pad(2)}", every_months, "{due_day}")
   from = "{day("2024-01-01").plus_days(offset) else panic("it's within the calendar")}"
   changeover = changeover_of(schedule, from, 3)
-  expect changeover.decision is :switch_at(_)
+  expect changeover.decision is :proposed(_)
   expect changeover.decision == changeover_of(schedule, from, 1).decision
   expect served_numbers(changeover) == List.filled_by(changeover.comparison.size(), i => i + 1)
 }

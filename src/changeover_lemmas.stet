@@ -9,7 +9,7 @@ pub proof fn recording_changes_nothing(
   period: Period,
   number: Number,
 ) {
-  require proposed.decision is :switch_at(index) and number == index + 1
+  require proposed.decision == :proposed(number)
   require recorded.schedule.switch_at == number
   require number <= recorded.size() or recorded.schedule.are_in_own_months(recorded.old_dates)
   require proposed.comparison.schedule == Schedule { ..recorded.schedule, switch_at: none }
@@ -37,8 +37,9 @@ pub proof fn years_never_change_the_switch(
 
   claim Changeover.propose(a, short, split).decision == Changeover.propose(b, long, split).decision
 
-  prove every i in 0..min(a.size(), b.size()) {
-    a.distance(i) == b.distance(i) and is_safe(a, short.from, i) == is_safe(b, long.from, i)
+  prove every number in 1..=min(a.size(), b.size()) {
+    a.distance(number) == b.distance(number)
+      and is_safe(a, short.from, number) == is_safe(b, long.from, number)
   }
 }
 
@@ -52,11 +53,11 @@ pub proof fn nobody_is_left_behind(comparison: Comparison, period: Period, split
     < comparison.schedule.count_through(last_month)
   require split is not some(number) or number < comparison.schedule.count_through(last_month)
 
-  claim Changeover.propose(comparison, period, split).decision is :switch_at(_)
+  claim Changeover.propose(comparison, period, split).decision is :proposed(_)
   prove is_candidate(
     comparison,
     period.from,
-    comparison.schedule.count_through(period.from.year_month()),
+    comparison.schedule.count_through(period.from.year_month()) + 1,
   )
 }
 
@@ -75,20 +76,20 @@ pub proof fn the_same_occurrences_are_left(
   require is_split_of(split, comparison.schedule, all_old)
 
   spec schedule = comparison.schedule
-  claim if Changeover.propose(comparison, period, split).decision is :switch_at(first) {
-    every i in first..all_old.size {
-      schedule.new_date(i + 1) is some(date)
-        and schedule.lasts_until(date) == schedule.lasts_until(all_old[i])
+  claim if Changeover.propose(comparison, period, split).decision is :proposed(first) {
+    every number in first..=all_old.size {
+      schedule.new_date(number) is some(date)
+        and schedule.lasts_until(date) == schedule.lasts_until(all_old[number - 1])
     }
   }
 
   // A switch that waits for a split occurrence is still safe, even beyond the report.
-  claim if Changeover.propose(comparison, period, split).decision is :switch_at(first) {
-    every i in first..all_old.size {
-      schedule.new_date(i + 1) is some(date)
+  claim if Changeover.propose(comparison, period, split).decision is :proposed(first) {
+    every number in first..=all_old.size {
+      schedule.new_date(number) is some(date)
         and date >= period.from
-        and all_old[i] >= period.from
-        and every j in 0..first { all_old[j] < date }
+        and all_old[number - 1] >= period.from
+        and every earlier in 1..first { all_old[earlier - 1] < date }
     }
   }
 }
@@ -116,8 +117,8 @@ pub proof fn waiting_finds_no_switch(
       nobody_is_left_behind(a, earlier, split)
     }
 
-    prove every i in 0..b.size() {
-      if is_candidate(b, later.from, i) { is_candidate(a, earlier.from, i) }
+    prove every number in 1..=b.size() {
+      if is_candidate(b, later.from, number) { is_candidate(a, earlier.from, number) }
     }
   }
 }

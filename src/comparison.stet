@@ -49,7 +49,7 @@ pub fn Period.count(self, schedule: Schedule) -> Size {
   min(max(schedule.count_through(end), next), schedule.count_through(last_month))
 }
 
-// Occurrence 1 is at index 0 of both lists.
+// Occurrence 1 is at index 0 of both lists. The methods below take an occurrence's number.
 pub type Comparison {
   pub readonly schedule: Schedule,
   pub readonly old_dates: List<Date>,
@@ -78,20 +78,32 @@ pub fn Comparison.of(schedule: Schedule, period: Period) -> Comparison {
 
 pub fn Comparison.size(self) -> Size { @new_dates.size }
 
-// How many days later the new date is than the old one. It's negative if the new one is earlier.
-pub fn Comparison.shift(self, index: Int) -> Int {
-  require 0 <= index < @size()
-  claim result == time.epoch_day(@new_dates[index]) - time.epoch_day(@old_dates[index])
+pub fn Comparison.old_date(self, number: Int) -> Date {
+  require 1 <= number <= @size()
 
-  time.days_between(@old_dates[index], @new_dates[index])
+  @old_dates[number - 1]
+}
+
+pub fn Comparison.new_date(self, number: Int) -> Date {
+  require 1 <= number <= @size()
+
+  @new_dates[number - 1]
+}
+
+// How many days later the new date is than the old one. It's negative if the new one is earlier.
+pub fn Comparison.shift(self, number: Int) -> Int {
+  require 1 <= number <= @size()
+  claim result == time.epoch_day(@new_dates[number - 1]) - time.epoch_day(@old_dates[number - 1])
+
+  time.days_between(@old_date(number), @new_date(number))
 }
 
 // How many days apart the two dates are.
-pub fn Comparison.distance(self, index: Int) -> Int {
-  require 0 <= index < @size()
-  claim result == max(@shift(index), -@shift(index))
-  claim (result == 0) == (@old_dates[index] == @new_dates[index])
+pub fn Comparison.distance(self, number: Int) -> Int {
+  require 1 <= number <= @size()
+  claim result == max(@shift(number), -@shift(number))
+  claim (result == 0) == (@old_dates[number - 1] == @new_dates[number - 1])
   claim never panics
 
-  @shift(index).abs()
+  @shift(number).abs()
 }

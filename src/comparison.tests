@@ -6,7 +6,7 @@ test "the old dates are set beside the new ones" {
   comparison = Comparison.of(schedule_of("2027-04", 3, "last-friday"), today)
   expect comparison.old_dates == day_list("2027-04-30 2027-07-30 2027-10-29 2028-01-31")
   expect comparison.new_dates == day_list("2027-04-30 2027-07-30 2027-10-29 2028-01-28")
-  expect comparison.shift(2) == 0 and comparison.shift(3) == -3
+  expect comparison.shift(3) == 0 and comparison.shift(4) == -3
 }
 
 test "a period counts from the first occurrence to its own last month" {

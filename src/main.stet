@@ -119,7 +119,7 @@ fn with_proposed_switch(schedule: Schedule, period: Period) -> Schedule {
     any Changeover.of(comparison, given) returned changeover {
       comparison.schedule == schedule
         and given == period
-        and result == changeover.recorded_schedule()
+        and result == changeover.schedule_with_switch()
     }
   }
 
@@ -128,7 +128,7 @@ fn with_proposed_switch(schedule: Schedule, period: Period) -> Schedule {
     fail Failure.unfinished("{schedule.id}: {e}")
   }
 
-  changeover.recorded_schedule()
+  changeover.schedule_with_switch()
 }
 
 // Prints nothing until every switch is known, since half a file would pass for a whole one.

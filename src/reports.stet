@@ -25,7 +25,7 @@ pub fn comparison_rows(comparison: Comparison) -> List<ComparisonRow> {
     number: index + 1,
     old_date: comparison.old_dates[index],
     new_date: comparison.new_dates[index],
-    shift_days: comparison.shift(index),
+    shift_days: comparison.shift(index + 1),
   })
 }
 
@@ -101,7 +101,7 @@ fn summarize(changeover: Changeover) -> PlanRow {
     }
 
   // A switch is shown even if the report ends before it.
-  claim result.switch_at == changeover.recorded_schedule().switch_at
+  claim result.switch_at == changeover.schedule_with_switch().switch_at
   claim if result.switch_at is some(number) {
     result.first_new_date == changeover.comparison.schedule.new_date(number)
   }
@@ -114,7 +114,7 @@ fn summarize(changeover: Changeover) -> PlanRow {
   }
 
   comparison = changeover.comparison
-  distances = List.filled_by(comparison.size(), index => comparison.distance(index))
+  distances = List.filled_by(comparison.size(), index => comparison.distance(index + 1))
   prove if comparison_rows(comparison) returns rows {
     every i, row in rows { (distances[i] > 0) == (row.old_date != row.new_date) }
   }
@@ -126,7 +126,7 @@ fn summarize(changeover: Changeover) -> PlanRow {
   row = PlanRow {
     id: comparison.schedule.id,
     action: match changeover.decision {
-      :switch_at(_) => "switch"
+      :proposed(_) => "switch"
       :recorded(_) => "recorded"
       :frozen => "frozen"
       :no_safe_switch => "no_safe_switch"
@@ -136,16 +136,17 @@ fn summarize(changeover: Changeover) -> PlanRow {
     max_shift_days: distances.max() else panic("the first occurrence is always compared"),
   }
 
-  :switch_at(index) | :recorded(index) = changeover.decision else return row
+  number = changeover.switch_number() else return row
+  last_old = number - 1
   PlanRow {
     ..row,
-    switch_at: index + 1,
-    last_old_date: if 0 < index <= comparison.size() {
-      comparison.old_dates[index - 1]
+    switch_at: number,
+    last_old_date: if 1 <= last_old <= comparison.size() {
+      comparison.old_date(last_old)
     } else {
       none
     },
-    first_new_date: comparison.schedule.new_date(index + 1),
+    first_new_date: comparison.schedule.new_date(number),
   }
 }
 
@@ -155,7 +156,7 @@ pub fn plan_row(changeover: Changeover) -> PlanRow {
   claim if succeeds and summarize(changeover) returns summary {
     if summary.switch_at is some(number) and number - 1 > summary.compared {
       any Schedule.date(schedule, asked) returned last_old_date {
-        schedule == changeover.recorded_schedule()
+        schedule == changeover.schedule_with_switch()
           and asked == number - 1
           and result == PlanRow { ..summary, last_old_date }
       }
@@ -166,7 +167,7 @@ pub fn plan_row(changeover: Changeover) -> PlanRow {
 
   var row = summarize(changeover)
   if row.switch_at is some(number) and number - 1 > row.compared {
-    row.last_old_date = changeover.recorded_schedule().date(number - 1)
+    row.last_old_date = changeover.schedule_with_switch().date(number - 1)
   }
 
   row
