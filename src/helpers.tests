@@ -2,6 +2,12 @@ import time { Date }
 import ./days { DueDay }
 import ./schedule { End, Schedule }
 
+// The heading rows of schedule files, with neither optional column, with each, and with both.
+pub const header = "id,first_month,every_months,day,frozen\n"
+pub const switch_header = "id,first_month,every_months,day,frozen,switch_at\n"
+pub const end_header = "id,first_month,every_months,day,frozen,ends_on\n"
+pub const full_header = "id,first_month,every_months,day,frozen,switch_at,ends_on\n"
+
 pub fn day(text: Str) -> Date { Date.parse(text) else panic("{text} isn't a date") }
 
 // Reads dates that have spaces between them.

@@ -4,13 +4,16 @@ import sim
 import time { Date, YearMonth }
 import server/scenarios { CommandResult, read_file, run_command, start_command, write_file }
 import ./days { DueDay }
-import ./helpers { day, day_list, schedule_of, with_end }
+import ./helpers { day, day_list, full_header, header, schedule_of, switch_header, with_end }
 import ./legacy { Interval, Legacy }
 import ./model
 
-const header = "id,first_month,every_months,day,frozen\n"
-const switch_header = "id,first_month,every_months,day,frozen,switch_at\n"
-const end_header = "id,first_month,every_months,day,frozen,switch_at,ends_on\n"
+const plan_header =
+  "id,action,compared,differing,max_shift_days,switch_at,last_old_date,first_new_date\n"
+
+const dates_header = "id,number,date,source\n"
+const due_header = "date,id,number,source,next_date\n"
+
 const customers = """
   ann,2026-10,1,31,no
   bo,2026-04,3,last-friday,no
@@ -35,8 +38,15 @@ fn with_rows(rows: Str, scene: fn()) { with_file(header + rows, scene) }
 
 fn printed(lines: Str) -> CommandResult { CommandResult { stdout: "{lines}\n" } }
 
+fn printed_under(headings: Str, rows: Str) -> CommandResult { printed(headings + rows) }
+
 fn refused(message: Str) -> CommandResult {
   CommandResult { exit_code: 2, stderr: "monthly-dates: {message}\n" }
+}
+
+// `stdout` is what had been printed by the time that the command stopped.
+fn unfinished(message: Str, stdout: Str = "") -> CommandResult {
+  CommandResult { exit_code: 3, stdout, stderr: "monthly-dates: {message}\n" }
 }
 
 test "date prints any occurrence, and a frozen schedule's is the old one" with scenarios {
@@ -66,7 +76,7 @@ const decided_with_ends = """
   """
 
 test "date gives an occurrence on the last day, and refuses any later one" with scenarios {
-  with_file(end_header + decided_with_ends, () => {
+  with_file(full_header + decided_with_ends, () => {
     expect run_command("date in ann 6") == printed("2027-03-31")
     expect run_command("date in bo 6")
       == refused("bo: occurrence 6 is after ends_on, which is 2027-03-14")
@@ -89,7 +99,7 @@ test "an end is compared with the date that the customer gets" with scenarios {
     ("31,no,", 6, "2027-03-28", "2027-03-29"),
   )
   rows = "ann,2026-10,1,{cells},{date}\nbo,2026-10,1,{cells},{day_before}"
-  with_file(end_header + rows, () => {
+  with_file(full_header + rows, () => {
     expect run_command("date in ann {number}") == printed(date)
     expect run_command("date in bo {number}")
       == refused("bo: occurrence {number} is after ends_on, which is {day_before}")
@@ -100,7 +110,7 @@ test "an end is compared with the date that the customer gets" with scenarios {
 // March 29 and the new date March 26.
 test "with no switch recorded, date goes by a split occurrence's old date" with scenarios {
   rows = "ann,2026-10,1,31,no,,2026-12-30\ndi,2026-10,1,last-friday,no,,2027-03-27"
-  with_file(end_header + rows, () => {
+  with_file(full_header + rows, () => {
     expect run_command("date in ann 3") == printed("2026-12-30")
     expect run_command("date in di 6")
       == refused("di: occurrence 6 is after ends_on, which is 2027-03-27")
@@ -110,15 +120,12 @@ test "with no switch recorded, date goes by a split occurrence's old date" with 
 test "with no switch recorded, date needs the old module only where the end could split"
     with scenarios {
   rows = "ann,2026-10,1,31,no,,2027-03-30\ned,2026-10,1,31,no,,2027-03-31"
-  with_file(end_header + rows, () => {
+  with_file(full_header + rows, () => {
     Legacy.occurrences.answer_next(:malformed)
     expect run_command("date in ed 6") == printed("2027-03-31")
     expect run_command("date in ann 3") == printed("2026-12-31")
     expect run_command("date in ann 7").exit_code == 2
-    expect run_command("date in ann 6") == CommandResult {
-      exit_code: 3,
-      stderr: "monthly-dates: ann: the old module didn't answer\n",
-    }
+    expect run_command("date in ann 6") == unfinished("ann: the old module didn't answer")
   })
 }
 
@@ -126,8 +133,7 @@ test "if the old module fails, date has no answer for a frozen schedule" with sc
   with_rows(customers, () => {
     Legacy.occurrences.answer_next(:malformed)
     expect run_command("date in ann 6") == printed("2027-03-31")
-    expect run_command("date in cy 6")
-      == CommandResult { exit_code: 3, stderr: "monthly-dates: cy: the old module didn't answer\n" }
+    expect run_command("date in cy 6") == unfinished("cy: the old module didn't answer")
   })
 }
 
@@ -254,8 +260,7 @@ test "a period starts in the year 1 at the earliest" with scenarios {
       }
     }
 
-    expect run_command("dates in --from 0001-01-01 --years 1") == printed("""
-      id,number,date,source
+    expect run_command("dates in --from 0001-01-01 --years 1") == printed_under(dates_header, """
       ann,1,0001-01-01,schedule
       ann,2,0002-01-01,schedule
       """)
@@ -264,8 +269,7 @@ test "a period starts in the year 1 at the earliest" with scenarios {
 
 test "plan proposes a switch for each schedule that can have one" with scenarios {
   with_rows("{customers}\ndi,2030-01,1,15,no\ned,2020-01,100000,15,no", () => {
-    expect run_command("plan in --from 2027-01-06 --years 1") == printed("""
-      id,action,compared,differing,max_shift_days,switch_at,last_old_date,first_new_date
+    expect run_command("plan in --from 2027-01-06 --years 1") == printed_under(plan_header, """
       ann,switch,16,12,3,4,2026-12-30,2027-01-29
       bo,switch,8,7,7,4,2026-10-26,2027-01-29
       cy,frozen,16,12,3,,,
@@ -277,8 +281,7 @@ test "plan proposes a switch for each schedule that can have one" with scenarios
 
 test "dates lists each occurrence once, and a frozen schedule keeps its old dates" with scenarios {
   with_rows("ann,2026-09,3,31,no\ncy,2026-09,3,31,yes", () => {
-    expect run_command("dates in --from 2026-12-31 --years 1") == printed("""
-      id,number,date,source
+    expect run_command("dates in --from 2026-12-31 --years 1") == printed_under(dates_header, """
       ann,1,2026-09-30,old_module
       ann,2,2026-12-30,old_module
       ann,3,2027-03-30,old_module
@@ -297,8 +300,7 @@ test "dates lists each occurrence once, and a frozen schedule keeps its old date
 
 test "a later --from skips no occurrence once the switch is recorded" with scenarios {
   with_file("{switch_header}ann,2026-10,1,31,no,4\n", () => {
-    expect run_command("dates in --from 2027-03-30 --years 1") == printed("""
-      id,number,date,source
+    expect run_command("dates in --from 2027-03-30 --years 1") == printed_under(dates_header, """
       ann,1,2026-10-30,old_module
       ann,2,2026-11-30,old_module
       ann,3,2026-12-30,old_module
@@ -343,8 +345,7 @@ test "plan shows a recorded switch, even one that's past the report's end" with 
     ed,2026-10,1,31,no,32
     """
   with_file(switch_header + rows, () => {
-    expect run_command("plan in --from 2027-03-30 --years 1") == printed("""
-      id,action,compared,differing,max_shift_days,switch_at,last_old_date,first_new_date
+    expect run_command("plan in --from 2027-03-30 --years 1") == printed_under(plan_header, """
       ann,recorded,18,14,3,4,2026-12-30,2027-01-29
       bo,switch,8,7,7,5,2027-01-25,2027-04-30
       cy,frozen,18,14,3,,,
@@ -365,11 +366,8 @@ test "a reader that goes away ends the command with 141" with scenarios {
 test "a failure in the old module stops the report with 3" with scenarios {
   with_rows(customers, () => {
     Legacy.occurrences.answer_next(:ok([]))
-    expect run_command("dates in --from 2027-01-06") == CommandResult {
-      exit_code: 3,
-      stdout: "id,number,date,source\n",
-      stderr: "monthly-dates: ann: the old module gave the wrong number of dates\n",
-    }
+    expect run_command("dates in --from 2027-01-06")
+      == unfinished("ann: the old module gave the wrong number of dates", stdout: dates_header)
   })
 }
 
@@ -377,22 +375,20 @@ test "a report stops at the schedule where the old module fails" with scenarios 
   with_rows("ann,2027-01,12,6,no\nbo,2027-01,12,7,no\ncy,2027-01,12,8,no", () => {
     Legacy.occurrences.answer_next(:ok(day_list("2027-01-06 2028-01-06")))
     Legacy.occurrences.answer_next(:ok(day_list("2027-01-07 2027-01-07")))
-    expect run_command("dates in --from 2027-01-06 --years 1") == CommandResult {
-      exit_code: 3,
-      stdout: "id,number,date,source\nann,1,2027-01-06,schedule\nann,2,2028-01-06,schedule\n",
-      stderr: "monthly-dates: bo: the old module gave dates that repeat or go backward\n",
-    }
+    expect run_command("dates in --from 2027-01-06 --years 1") == unfinished(
+      "bo: the old module gave dates that repeat or go backward",
+      stdout: "{dates_header}ann,1,2027-01-06,schedule\nann,2,2028-01-06,schedule\n",
+    )
   })
 }
 
 test "old dates that overrun a recorded switch are never printed" with scenarios {
   (command, stdout) =
-    each(("date in ann 2", ""), ("dates in --from 2027-01-06 --years 1", "id,number,date,source\n"))
+    each(("date in ann 2", ""), ("dates in --from 2027-01-06 --years 1", dates_header))
   with_file("{switch_header}ann,2027-01,12,8,no,3", () => {
     Legacy.occurrences.answer_next(:ok(day_list("2027-01-08 2029-01-08")))
     message = "ann: the old module gave a date that isn't before the new date of switch_at"
-    expect run_command(command)
-      == CommandResult { exit_code: 3, stdout, stderr: "monthly-dates: {message}\n" }
+    expect run_command(command) == unfinished(message, stdout)
   })
 }
 
@@ -400,11 +396,8 @@ test "plan stops with 3 if the old module fails for a switch past the report's e
   with_file("{switch_header}ann,2027-01,12,6,no,9", () => {
     Legacy.occurrences.answer_next(:ok(day_list("2027-01-06 2028-01-06")))
     Legacy.occurrences.answer_next(:malformed)
-    expect run_command("plan in --from 2027-01-06 --years 1") == CommandResult {
-      exit_code: 3,
-      stdout: "id,action,compared,differing,max_shift_days,switch_at,last_old_date,first_new_date\n",
-      stderr: "monthly-dates: ann: the old module didn't answer\n",
-    }
+    expect run_command("plan in --from 2027-01-06 --years 1")
+      == unfinished("ann: the old module didn't answer", stdout: plan_header)
   })
 }
 
@@ -414,10 +407,8 @@ test "an exception in the old module is shown, and ends with 3" with scenarios {
       message: "ValueError: no such day",
     }))
 
-    expect run_command("date in cy 6") == CommandResult {
-      exit_code: 3,
-      stderr: "monthly-dates: cy: the old module failed: ValueError: no such day\n",
-    }
+    expect run_command("date in cy 6")
+      == unfinished("cy: the old module failed: ValueError: no such day")
   })
 }
 
@@ -433,11 +424,8 @@ CrashingModule is Legacy {
 test "a crash of the old module ends with 3" with Legacy = CrashingModule {}, scenarios {
   sim.allow_panics(1)
   with_rows(customers, () => {
-    expect run_command("dates in --from 2027-01-06") == CommandResult {
-      exit_code: 3,
-      stdout: "id,number,date,source\n",
-      stderr: "monthly-dates: ann: the old module didn't answer\n",
-    }
+    expect run_command("dates in --from 2027-01-06")
+      == unfinished("ann: the old module didn't answer", stdout: dates_header)
   })
 }
 
@@ -457,7 +445,7 @@ fn file_of(schedules: [Schedule]) -> Text {
     rows.add("\n")
   }
 
-  (if has_ends { end_header } else { switch_header }) + rows
+  (if has_ends { full_header } else { switch_header }) + rows
 }
 
 // Expects all that the three reports and `record` print to be what the model says.
@@ -499,6 +487,11 @@ fn Customer.schedule(self, id: Str) -> Schedule {
     is_frozen: @standing is :frozen,
     switch_at: if @standing is :recorded(number) { number } else { none },
   }
+}
+
+// This customer's schedule, neither frozen nor with a switch.
+fn Customer.undecided(self) -> Schedule {
+  Customer { ..self, standing: :undecided }.schedule("ann")
 }
 
 fn schedules_of(drawn: [Customer]) -> List<Schedule> {
@@ -554,10 +547,8 @@ test "under a recorded switch, date and dates agree, whatever the period" (
   offset: DayOffset,
   years: FewYears,
 ) with scenarios {
-  schedule = customer.schedule("ann")
-  row = "ann,{schedule.first_month},{schedule.every_months},{schedule.day},no,{switch_at}"
   from = day_at(offset)
-  with_file(switch_header + row, () => {
+  with_file(file_of([Schedule { ..customer.undecided(), switch_at }]), () => {
     listed = run_command("dates in --from {from} --years {years}")
     expect listed.exit_code == 0
     for line in listed.stdout.lines()[1..] {
@@ -572,14 +563,13 @@ test "recording the proposed switch changes nothing that dates or compare prints
   offset: DayOffset,
   years: FewYears,
 ) with scenarios {
-  schedule = customer.schedule("ann")
-  text = "{switch_header}ann,{schedule.first_month},{schedule.every_months},{schedule.day},no,"
-  from = day_at(offset)
+  (schedule, from) = (customer.undecided(), day_at(offset))
   arguments = "in --from {from} --years {years}"
-  with_file(text, () => {
+  with_file(file_of([schedule]), () => {
     (plan, dates) = (run_command("plan {arguments}").stdout, run_command("dates {arguments}"))
     compared = run_command("compare {arguments}")
-    write_file("in", text + plan.lines()[1].split(',').list()[5])
+    switch_at = plan.lines()[1].split(',').list()[5].to_int() else panic("a switch is proposed")
+    write_file("in", file_of([Schedule { ..schedule, switch_at }]))
     expect run_command("plan {arguments}").stdout == plan.replace(",switch,", ",recorded,")
     expect run_command("dates {arguments}") == dates
     expect run_command("compare {arguments}") == compared
@@ -649,9 +639,8 @@ const undecided_with_ends = """
   """
 
 test "dates stops at each end, which may leave no occurrence at all" with scenarios {
-  with_file(end_header + undecided_with_ends, () => {
-    expect run_command("dates in --from 2027-01-06 --years 1") == printed("""
-      id,number,date,source
+  with_file(full_header + undecided_with_ends, () => {
+    expect run_command("dates in --from 2027-01-06 --years 1") == printed_under(dates_header, """
       ann,1,2026-10-30,old_module
       ann,2,2026-11-30,old_module
       ann,3,2026-12-30,old_module
@@ -670,9 +659,8 @@ test "dates stops at each end, which may leave no occurrence at all" with scenar
 }
 
 test "plan and record give a schedule a switch, even after its end" with scenarios {
-  with_file("{end_header}{undecided_with_ends}\n", () => {
-    expect run_command("plan in --from 2027-01-06 --years 1") == printed("""
-      id,action,compared,differing,max_shift_days,switch_at,last_old_date,first_new_date
+  with_file("{full_header}{undecided_with_ends}\n", () => {
+    expect run_command("plan in --from 2027-01-06 --years 1") == printed_under(plan_header, """
       ann,switch,16,12,3,4,2026-12-30,2027-01-29
       bo,switch,17,0,0,5,2026-12-10,2027-01-11
       cy,switch,11,0,0,1,,2027-03-01
@@ -689,7 +677,7 @@ test "plan and record give a schedule a switch, even after its end" with scenari
 }
 
 test "plan shows the dates beside a switch that's past both the report and the end" with scenarios {
-  with_file("{end_header}ed,2026-10,1,31,no,32,2026-12-31", () => {
+  with_file("{full_header}ed,2026-10,1,31,no,32,2026-12-31", () => {
     expect run_command("plan in --from 2027-03-30 --years 1").stdout.lines()[1]
       == "ed,recorded,18,14,3,32,2029-04-30,2029-05-31"
   })
@@ -709,9 +697,8 @@ const leaving = """
   """
 
 test "plan proposes a switch only after an occurrence that the end splits" with scenarios {
-  with_file(end_header + leaving, () => {
-    expect run_command("plan in --from 2027-01-06 --years 1") == printed("""
-      id,action,compared,differing,max_shift_days,switch_at,last_old_date,first_new_date
+  with_file(full_header + leaving, () => {
+    expect run_command("plan in --from 2027-01-06 --years 1") == printed_under(plan_header, """
       ann,switch,16,12,3,7,2027-03-29,2027-04-30
       di,switch,16,11,5,7,2027-03-29,2027-04-30
       ed,switch,16,12,3,4,2026-12-30,2027-01-29
@@ -733,9 +720,8 @@ test "dates neither skips nor adds a last occurrence, unless a recorded switch d
     gus,2026-10,1,31,no,4,2027-03-30
     bo,2026-04,3,last-friday,no,,2027-01-25
     """
-  with_file(end_header + rows, () => {
-    expect run_command("dates in --from 2027-01-06 --years 1") == printed("""
-      id,number,date,source
+  with_file(full_header + rows, () => {
+    expect run_command("dates in --from 2027-01-06 --years 1") == printed_under(dates_header, """
       ann,1,2026-10-30,old_module
       ann,2,2026-11-30,old_module
       ann,3,2026-12-30,old_module
@@ -810,7 +796,7 @@ test "record prints nothing if the old module fails, even for the last schedule"
     Legacy.occurrences.answer_next(:ok(day_list("2027-01-06 2028-01-06")))
     Legacy.occurrences.answer_next(:malformed)
     expect run_command("record in --from 2027-01-06")
-      == CommandResult { exit_code: 3, stderr: "monthly-dates: bo: the old module didn't answer\n" }
+      == unfinished("bo: the old module didn't answer")
   })
 }
 
@@ -832,8 +818,6 @@ test "record's output gives the same dates, and recording it again changes nothi
   })
 }
 
-const due_header = "date,id,number,source,next_date\n"
-
 test "due lists by date and then by place in the file, with each next date" with scenarios {
   rows = """
     zoe,2026-10,1,31,no,6
@@ -844,17 +828,17 @@ test "due lists by date and then by place in the file, with each next date" with
     ed,2026-11,1,27,no,1
     """
   with_file(switch_header + rows, () => {
-    expect run_command("due in --first 2027-02-26 --last 2027-03-31") == printed("""
-      date,id,number,source,next_date
-      2027-02-26,zoe,5,old_module,2027-03-31
-      2027-02-26,cy,5,old_module,2027-03-29
-      2027-02-26,ann,5,schedule,2027-03-31
-      2027-02-26,ed,4,schedule,2027-03-29
-      2027-03-29,cy,6,old_module,2027-04-28
-      2027-03-29,ed,5,schedule,2027-04-27
-      2027-03-31,zoe,6,schedule,2027-04-30
-      2027-03-31,ann,6,schedule,2027-04-30
-      """)
+    expect run_command("due in --first 2027-02-26 --last 2027-03-31")
+      == printed_under(due_header, """
+        2027-02-26,zoe,5,old_module,2027-03-31
+        2027-02-26,cy,5,old_module,2027-03-29
+        2027-02-26,ann,5,schedule,2027-03-31
+        2027-02-26,ed,4,schedule,2027-03-29
+        2027-03-29,cy,6,old_module,2027-04-28
+        2027-03-29,ed,5,schedule,2027-04-27
+        2027-03-31,zoe,6,schedule,2027-04-30
+        2027-03-31,ann,6,schedule,2027-04-30
+        """)
   })
 }
 
@@ -867,8 +851,7 @@ test "without --last, due lists one day, after any weekend move" with scenarios 
     tue,2027-01,1,9,no,1
     """
   with_file(switch_header + rows, () => {
-    expect run_command("due in --first 2027-02-08") == printed("""
-      date,id,number,source,next_date
+    expect run_command("due in --first 2027-02-08") == printed_under(due_header, """
       2027-02-08,sat,2,schedule,2027-03-08
       2027-02-08,mon,2,old_module,2028-02-08
       2027-02-08,sun,2,old_module,2027-05-07
@@ -879,12 +862,12 @@ test "without --last, due lists one day, after any weekend move" with scenarios 
 
 test "due reaches the calendar's end, where there's no next date" with scenarios {
   with_file("{switch_header}ann,0001-01,1,31,no,2\nzed,9999-11,1,15,yes,\n", () => {
-    expect run_command("due in --first 9999-11-30 --last 9999-12-31") == printed("""
-      date,id,number,source,next_date
-      9999-11-30,ann,119987,schedule,9999-12-31
-      9999-12-15,zed,2,old_module,
-      9999-12-31,ann,119988,schedule,
-      """)
+    expect run_command("due in --first 9999-11-30 --last 9999-12-31")
+      == printed_under(due_header, """
+        9999-11-30,ann,119987,schedule,9999-12-31
+        9999-12-15,zed,2,old_module,
+        9999-12-31,ann,119988,schedule,
+        """)
   })
 }
 
@@ -899,22 +882,22 @@ test "due refuses the first schedule that has no switch, due or not" with scenar
 }
 
 test "due stops at each end, where there's no next date" with scenarios {
-  with_file(end_header + decided_with_ends, () => {
-    expect run_command("due in --first 2027-02-01 --last 2027-04-30") == printed("""
-      date,id,number,source,next_date
-      2027-02-15,bo,5,schedule,
-      2027-02-26,ann,5,schedule,2027-03-31
-      2027-02-26,cy,5,old_module,
-      2027-03-31,ann,6,schedule,
-      2027-04-30,di,3,schedule,2027-07-30
-      """)
+  with_file(full_header + decided_with_ends, () => {
+    expect run_command("due in --first 2027-02-01 --last 2027-04-30")
+      == printed_under(due_header, """
+        2027-02-15,bo,5,schedule,
+        2027-02-26,ann,5,schedule,2027-03-31
+        2027-02-26,cy,5,old_module,
+        2027-03-31,ann,6,schedule,
+        2027-04-30,di,3,schedule,2027-07-30
+        """)
   })
 }
 
 test "due refuses a schedule with no switch, even if it has ended or has no safe one"
     with scenarios {
   row = each("ed,2020-01,1,15,no,,2020-06-30", "ed,2020-01,100000,15,no,,")
-  with_file(end_header + row, () => {
+  with_file(full_header + row, () => {
     expect run_command("due in --first 2027-01-29") == refused(
       "ed has no switch_at: use record to fill it in, or if plan finds no safe switch, enter one or freeze the schedule"
     )
@@ -936,7 +919,7 @@ test "due prints nothing if the old module fails, even for the last schedule" wi
   with_file("{switch_header}ann,2026-10,1,31,no,4\ncy,2026-10,1,31,yes,\n", () => {
     Legacy.occurrences.answer_next(:malformed)
     expect run_command("due in --first 2027-01-29")
-      == CommandResult { exit_code: 3, stderr: "monthly-dates: cy: the old module didn't answer\n" }
+      == unfinished("cy: the old module didn't answer")
   })
 }
 
@@ -1000,31 +983,46 @@ test "a run of due on each day lists what the model does, wherever the switch is
   })
 }
 
-// Schedules that end on each of their first 122 days, so just before, on and after each date.
-fn with_every_end(first_month: Str, due_day: Str) -> List<Schedule> {
-  (original, first) = (schedule_of(first_month, 1, due_day), day("{first_month}-01"))
-  standings: List<(Bool, Int?)> = [(true, none), (false, none), (false, 1), (false, 4)]
-  var schedules = List<Schedule>()
-  for end in first.through(Date.from_day_number(first.day_number() + 121)) {
-    for (is_frozen, switch_at) in standings {
-      schedule = Schedule { ..original, id: "c{schedules.size}", is_frozen, switch_at }
-      schedules.push(with_end(schedule, "{end}"))
+// Copies each schedule once for each of these ends, and gives each copy its own id.
+fn with_each_end(schedules: [Schedule], ends: [Date]) -> List<Schedule> {
+  var copies = List<Schedule>()
+  for end in ends {
+    for schedule in schedules {
+      copies.push(with_end(Schedule { ..schedule, id: "c{copies.size}" }, "{end}"))
     }
   }
 
-  schedules
+  copies
+}
+
+// The schedule frozen, undecided, and with a switch at its first occurrence and at a later one.
+fn in_each_standing(schedule: Schedule) -> List<Schedule> {
+  standings: List<(Bool, Int?)> = [(true, none), (false, none), (false, 1), (false, 4)]
+  standings.map(((is_frozen, switch_at)) => Schedule { ..schedule, is_frozen, switch_at })
+}
+
+// The 122 days from this month's start, which fall just before, on and after four monthly dates.
+fn four_months_from(month: Str) -> List<Date> {
+  first = day("{month}-01")
+  first.through(Date.from_day_number(first.day_number() + 121))
+}
+
+fn whole_month_of(date: Date) -> List<Date> {
+  date.year_month().first_day().through(date.year_month().last_day())
 }
 
 test "the reports match the model, whichever day the end is on" with scenarios {
   (first_month, from) =
     each(("0001-01", "0001-02-10"), ("2027-01", "2027-02-10"), ("9999-09", "9998-12-31"))
-  expect_model_reports(with_every_end(first_month, each("1", "31", "last-monday")), day(from), 1)
+  originals = in_each_standing(schedule_of(first_month, 1, each("1", "31", "last-monday")))
+  expect_model_reports(with_each_end(originals, four_months_from(first_month)), day(from), 1)
 }
 
 test "due matches the model, whichever day the end is on" with scenarios {
   first_month = each("0001-01", "2027-01", "9999-09")
-  schedules = with_every_end(first_month, each("1", "31", "last-monday"))
+  originals = in_each_standing(schedule_of(first_month, 1, each("1", "31", "last-monday")))
     .filter(schedule => not schedule.needs_switch())
+  schedules = with_each_end(originals, four_months_from(first_month))
   start = day("{first_month}-01").day_number()
   with_file(file_of(schedules), () => {
     for (from, to) in [(0, 121), (0, 58), (59, 87), (88, 121)] {
@@ -1086,13 +1084,6 @@ test "entering an end takes away just the later dates, and changes nobody else's
   })
 }
 
-// Copies of a schedule with no switch, which end on each day of this month.
-fn ending_in(month: YearMonth, schedule: Schedule, is_frozen: Bool = false) -> List<Schedule> {
-  month.first_day().through(month.last_day()).map(end => {
-    with_end(Schedule { ..schedule, id: "c{end.day}", is_frozen, switch_at: none }, "{end}")
-  })
-}
-
 // The id and the number of each row that `dates` lists.
 fn listed_numbers(arguments: Str) -> List<Text> {
   listed = run_command("dates in {arguments}")
@@ -1106,12 +1097,13 @@ test "a proposed switch leaves each customer just the occurrences that the old d
   last_number: Months,
   offset: DayOffset,
 ) with scenarios {
-  (schedule, from) = (customer.schedule("ann"), day_at(offset))
+  (schedule, from) = (customer.undecided(), day_at(offset))
   end = model.new_date(schedule, last_number) else panic("it's within the calendar")
   arguments = "--from {from} --years {max(end.year - from.year, 0) + 1}"
-  with_file(file_of(ending_in(end.year_month(), schedule, is_frozen: true)), () => {
+  leaving_copies = with_each_end([schedule], whole_month_of(end))
+  with_file(file_of(leaving_copies.map(one => Schedule { ..one, is_frozen: true })), () => {
     expected = listed_numbers(arguments)
-    write_file("in", file_of(ending_in(end.year_month(), schedule)))
+    write_file("in", file_of(leaving_copies))
     expect listed_numbers(arguments) == expected
     write_file("in", run_command("record in --from {from}").stdout)
     expect listed_numbers(arguments) == expected
@@ -1119,28 +1111,19 @@ test "a proposed switch leaves each customer just the occurrences that the old d
 }
 
 test "the reports match the model, however far off the end is" with scenarios {
-  month = day("{each("2028-01", "2028-02", "2029-03", "2031-11")}-01").year_month()
+  ends = whole_month_of(day("{each("2028-01", "2028-02", "2029-03", "2031-11")}-01"))
   schedule = schedule_of("2026-10", 1, each("31", "last-monday"))
-  expect_model_reports(ending_in(month, schedule), day("2027-01-06"), each(1, 3))
+  expect_model_reports(with_each_end([schedule], ends), day("2027-01-06"), each(1, 3))
 }
 
 test "plan and record stop with 3 if the old module fails for an end past the report"
     with scenarios {
-  (command, stdout) = each(
-    (
-      "plan in --from 2027-01-06 --years 1",
-      "id,action,compared,differing,max_shift_days,switch_at,last_old_date,first_new_date\n",
-    ),
-    ("record in --from 2027-01-06", ""),
-  )
-  with_file("{end_header}ann,2027-01,12,6,no,,2035-01-20", () => {
+  (command, stdout) =
+    each(("plan in --from 2027-01-06 --years 1", plan_header), ("record in --from 2027-01-06", ""))
+  with_file("{full_header}ann,2027-01,12,6,no,,2035-01-20", () => {
     Legacy.occurrences.answer_next(:ok(day_list("2027-01-06 2028-01-06")))
     Legacy.occurrences.answer_next(:malformed)
-    expect run_command(command) == CommandResult {
-      exit_code: 3,
-      stdout,
-      stderr: "monthly-dates: ann: the old module didn't answer\n",
-    }
+    expect run_command(command) == unfinished("ann: the old module didn't answer", stdout)
   })
 }
 
@@ -1151,16 +1134,14 @@ test "with no switch recorded, date and dates agree on what comes after the end"
   number: FewOccurrences,
   offset: DayOffset,
 ) with scenarios {
-  (schedule, from) = (customer.schedule("ann"), day_at(offset))
+  (schedule, from) = (customer.undecided(), day_at(offset))
   new_date = model.new_date(schedule, number) else panic("it's within the calendar")
   old_date = model.old_date(schedule, number) else panic("it's within the calendar")
 
   // The answer can only change on either date, so these ends cover the whole month.
-  schedules = ending_in(new_date.year_month(), schedule).filter(ending => {
-    ending.ends_on is some(end)
-      and [old_date, new_date].any(date => date.day - end.day.day is 0 | 1)
-  })
-
+  ends = whole_month_of(new_date)
+    .filter(end => [old_date, new_date].any(date => date.day - end.day is 0 | 1))
+  schedules = with_each_end([schedule], ends)
   with_file(file_of(schedules), () => {
     listed = listed_numbers("--from {from} --years {max(new_date.year - from.year, 0) + 1}")
     for ending in schedules {
@@ -1208,8 +1189,7 @@ test "plan looks five years ahead by default, and takes other words for frozen" 
     once,2020-01,100000,15,f
     """
   with_rows("{rows}\n", () => {
-    expect run_command("plan in --from 2027-01-06") == printed("""
-      id,action,compared,differing,max_shift_days,switch_at,last_old_date,first_new_date
+    expect run_command("plan in --from 2027-01-06") == printed_under(plan_header, """
       leap,switch,8,1,1,4,2026-02-27,2027-02-26
       ice,frozen,8,1,1,,,
       late,switch,1,0,0,1,,2040-01-30
@@ -1220,11 +1200,11 @@ test "plan looks five years ahead by default, and takes other words for frozen" 
 
 test "due lists February 29 in a leap year, unless the schedule is frozen" with scenarios {
   with_file("\u{feff} \t\n{switch_header}leap,2024-02,12,29,no,4\nice,2024-02,12,29,yes,", () => {
-    expect run_command("due in --first 2028-02-28 --last 2028-02-29") == printed("""
-      date,id,number,source,next_date
-      2028-02-28,ice,5,old_module,2029-02-28
-      2028-02-29,leap,5,schedule,2029-02-28
-      """)
+    expect run_command("due in --first 2028-02-28 --last 2028-02-29")
+      == printed_under(due_header, """
+        2028-02-28,ice,5,old_module,2029-02-28
+        2028-02-29,leap,5,schedule,2029-02-28
+        """)
   })
 }
 

@@ -1,8 +1,4 @@
-import ./helpers { schedule_of, with_end }
-
-const header = "id,first_month,every_months,day,frozen\n"
-const switch_header = "id,first_month,every_months,day,frozen,switch_at\n"
-const end_header = "id,first_month,every_months,day,frozen,ends_on\n"
+import ./helpers { end_header, header, schedule_of, switch_header, with_end }
 
 fn refusal(text: Str) -> Text {
   _ = parse(text) catch e { return "{e}" }
@@ -129,45 +125,15 @@ test "a misspelled heading is refused" {
   expect refusal("id,first_month,every_months,day,frozn\n").contains("frozen")
 }
 
-test "a heading that's nearly switch_at is refused, even beside the real one or twice" {
-  heading = each(
-    "Switch At",
-    "SWITCH_AT",
-    "switchat",
-    "switch-at",
-    "switch__at",
-    "_s w-itch_at-",
-    "switch.at",
-    "switch\tat",
-    "switch\u{a0}at",
-  )
+test "a heading that's nearly switch_at or ends_on is refused, even beside the real one or twice" {
+  (meant, as_title, with_strays) =
+    each(("switch_at", "Switch At", "_s w-itch_at-"), ("ends_on", "Ends On", "_e n-ds_on-"))
+  misjoined = ["", "-", "__", ".", "\t", "\u{a0}"].map(joint => meant.replace("_", joint))
+  heading = each(misjoined + [meant.upper_ascii(), "{as_title}", "{with_strays}"])
   cell = each("{heading}", " \t{heading}\t ", "\" {heading}\"")
   others = header.trim()
-  line = each("{others},{cell}", "{cell},{others},switch_at", "{others},{cell},{cell}")
-  expect parse("{each("", "\u{feff}", "\r\n")}{line}\n") fails NearMiss {
-    heading,
-    meant: "switch_at",
-  }
-}
-
-test "a heading that's nearly ends_on is refused in the same way" {
-  heading = each(
-    "Ends On",
-    "ENDS_ON",
-    "endson",
-    "ends-on",
-    "ends__on",
-    "_e n-ds_on-",
-    "ends.on",
-    "ends\ton",
-  )
-  cell = each("{heading}", " \t{heading}\t ", "\" {heading}\"")
-  others = header.trim()
-  line = each("{others},{cell}", "{cell},{others},ends_on", "{others},{cell},{cell}")
-  expect parse("{each("", "\u{feff}", "\r\n")}{line}\n") fails NearMiss {
-    heading,
-    meant: "ends_on",
-  }
+  line = each("{others},{cell}", "{cell},{others},{meant}", "{others},{cell},{cell}")
+  expect parse("{each("", "\u{feff}", "\r\n")}{line}\n") fails NearMiss { heading, meant }
 }
 
 // Every character up to U+FFFF that can be in a cell, and one in every 251 after that.
