@@ -137,11 +137,9 @@ fn find_split(comparison: Comparison) -> Number? {
 
   schedule = comparison.schedule
   number = try schedule.splittable()
-  old_date = comparison.old_dates.get(number - 1) else schedule.old_dates(number)[number - 1]
-  if schedule.due_date(number)?.year_month() != old_date.year_month() {
-    fail LegacyError.wrong_month
-  }
-
+  is_compared = number <= comparison.size()
+  old_date = if is_compared { comparison.old_date(number) } else { schedule.old_date(number) }
+  schedule.check_month(number, old_date)
   if schedule.is_split(number, old_date) { number } else { none }
 }
 

@@ -7,7 +7,7 @@ import csv
 import time { Date }
 import ./changeover { Source }
 import ./comparison { FirstDay }
-import ./legacy { Legacy, LegacyError }
+import ./legacy { Legacy }
 import ./schedule { Number, Schedule, last_month }
 
 pub data Days {
@@ -71,12 +71,7 @@ fn needed_old_dates(schedule: Schedule, days: Days) -> List<Date> {
   count = old_count(schedule, days)
   if count == 0 { return [] }
   old_dates = schedule.old_dates(count)
-  for index, date in old_dates {
-    if schedule.due_date(index + 1)?.year_month() != date.year_month() {
-      fail LegacyError.wrong_month
-    }
-  }
-
+  for index, date in old_dates { schedule.check_month(index + 1, date) }
   old_dates
 }
 

@@ -139,6 +139,20 @@ pub fn Schedule.old_dates(self, count: Size) -> List<Date> {
   legacy.dates(@day.in_month(@first_month), @every_months, count)
 }
 
+// Asks the old module for one occurrence's date, which it finds by stepping from the first.
+pub fn Schedule.old_date(self, number: Number) -> Date {
+  require number <= @count_through(last_month)
+
+  @old_dates(number)[number - 1]
+}
+
+// Fails unless this old date is in its occurrence's own month. Today's module never leaves it.
+pub fn Schedule.check_month(self, number: Number, old_date: Date) {
+  claim succeeds == (old_date.year * 12 + old_date.month - 1 == @month_of(number))
+
+  if @due_date(number)?.year_month() != old_date.year_month() { fail LegacyError.wrong_month }
+}
+
 // Whether the file leaves it open when this schedule switches.
 pub fn Schedule.needs_switch(self) -> Bool { not @is_frozen and @switch_at is none }
 
@@ -191,10 +205,11 @@ pub fn Schedule.splittable(self) -> Number? {
   if number > @count_before(month) and end < month.last_day() { number } else { none }
 }
 
-// Returns an occurrence's date. It's the old module's if the schedule is frozen, or before
-// a recorded switch. With no switch recorded, the changeover is taken to be behind them, except for
-// a split occurrence. The date may be after the end, since `plan` shows those beside a switch even
-// then.
+// Returns the date that an occurrence gets:
+// - its old one, if the schedule is frozen or the occurrence is before a recorded switch
+// - its old one, if no switch is recorded and the end splits the occurrence
+// - its new one otherwise, since a switch that's only proposed doesn't count
+// The date may be after the end, since `plan` shows those beside a switch even then.
 pub fn Schedule.date(self, number: Int) -> Date? {
   claim if @needs_switch() and @splittable() == number {
     fails or any legacy.dates returned dates {
@@ -236,15 +251,11 @@ pub fn Schedule.date(self, number: Int) -> Date? {
   }
 
   new_date = try @new_date(number)
-  if @needs_switch() and @splittable() == number {
-    old_date = @old_dates(number)[number - 1]
-    return if @is_split(number, old_date) { old_date } else { new_date }
-  }
+  stays_old = @is_frozen or @switch_at is some(first) and number < first
+  may_be_split = @needs_switch() and @splittable() == number
+  if not stays_old and not may_be_split { return new_date }
 
-  is_before_switch = @switch_at is some(first) and number < first
-  if not @is_frozen and not is_before_switch { return new_date }
-
-  old_date = @old_dates(number)[number - 1]
+  old_date = @old_date(number)
   if @is_past_switch(old_date) { fail LegacyError.past_switch }
-  old_date
+  if stays_old or @is_split(number, old_date) { old_date } else { new_date }
 }
