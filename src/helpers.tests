@@ -8,6 +8,10 @@ pub const switch_header = "id,first_month,every_months,day,frozen,switch_at\n"
 pub const end_header = "id,first_month,every_months,day,frozen,ends_on\n"
 pub const full_header = "id,first_month,every_months,day,frozen,switch_at,ends_on\n"
 
+// Ways to write an empty cell, and a line that's blank.
+pub const empty_cells: List<Text> = ["", " ", "\t ", `""`, `" "`]
+pub const blank_lines: List<Text> = ["", " ", "\t "]
+
 pub fn day(text: Str) -> Date { Date.parse(text) else panic("{text} isn't a date") }
 
 // Reads dates that have spaces between them.

@@ -11,6 +11,7 @@ import ./changeover { Changeover }
 import ./comparison { Comparison, Period, Start }
 import ./due { Days, DueRow }
 import ./legacy { LegacyError }
+import ./recording
 import ./reports
 import ./schedule { Number, Schedule }
 import ./schedule_file
@@ -136,11 +137,11 @@ fn print_with_switches(file: cli.File, period: Period) {
   claim if fails { print never called or print failed _ }
   claim never uses Stdout except [print]
   claim if succeeds {
-    any schedule_file.with_switches returned filled { io.printed() == filled.bytes }
+    any recording.with_switches returned filled { io.printed() == filled.bytes }
   }
 
   // The harm: a customer is lost, or anything of theirs changes but a switch that was missing.
-  claim before schedule_file.with_switches(text, recorded) {
+  claim before recording.with_switches(text, recorded) {
     any schedule_file.parse(given) returned originals {
       given == text
         and recorded.size == originals.size
@@ -157,7 +158,7 @@ fn print_with_switches(file: cli.File, period: Period) {
     recorded.push(with_proposed_switch(schedule, period))
   }
 
-  print(schedule_file.with_switches(text, recorded))
+  print(recording.with_switches(text, recorded))
 }
 
 // Prints nothing until every row is known, since half a day's list would pass for a whole one.
