@@ -1,9 +1,7 @@
-// Fills in the switches of a schedule file, and keeps every other byte as it's written.
-import csv
-import ./schedule { Schedule }
-import ./schedule_file { headings, parse, switch_heading, unpad_empty_rows }
-
-const padding_or_quote = ascii_set(" \t\"")
+// Fills in the switches of a schedule file, and keeps every other byte as it's written. No cell
+// of an accepted file has a line break, so each row is one line.
+import ./schedule { Number, Schedule }
+import ./schedule_file { is_blank_line, is_empty_cell, is_empty_row, parse, switch_heading }
 
 // Splits a row at each comma that's outside quotes, and leaves its cells just as they're written.
 fn written_cells(row: Str) -> List<Text> {
@@ -20,42 +18,55 @@ fn written_cells(row: Str) -> List<Text> {
   cells + [cell]
 }
 
-// Puts `value` in this column if the cell there is empty, or with no column, in a new last cell.
+// Changes a line's cells, and keeps the CR of a CRLF after them.
+fn edit_cells(edit line: Text, change: fn(edit List<Text>)) {
+  ending = if line.ends_with("\r") { "\r" } else { "" }
+  var cells = written_cells(line.trim_suffix("\r"))
+  change(edit cells)
+  line = cells.join(",") + ending
+}
+
+// Adds switch_at to the headings, and an empty cell to each row after them.
+fn add_column(edit lines: [Text]) {
+  var is_headings = true
+  for edit line in lines {
+    if is_blank_line(line) { continue }
+    edit_cells(edit line, cells => cells.push(if is_headings { switch_heading } else { "" }))
+    is_headings = false
+  }
+}
+
 // The CSV library can change a cell too, but it would keep an empty one's quotes.
-fn fill_cell(line: Str, column: Size?, value: Str) -> Text {
-  row = line.trim_suffix("\r")
-  var cells = written_cells(row)
-  if column is some(at) {
-    edit cell = cells.get(at) else panic("each row has a cell for each heading")
-    if value != "" and cell.trim_chars(padding_or_quote).is_empty() { cell = value }
-  } else {
-    cells.push(value)
+fn fill_cell(edit line: Text, column: Size, number: Number) {
+  edit_cells(edit line, cells => {
+    edit cell = cells.get(column) else panic("each row has a cell for each heading")
+    if is_empty_cell(cell) { cell = "{number}" }
+  })
+}
+
+// Returns the index of each schedule's line. After the headings, that's each row that isn't empty.
+fn schedule_places(lines: [Text]) -> List<Size> {
+  claim every at in result { at < lines.size }
+
+  var places = List<Size>(), is_headings = true
+  for at, line in lines {
+    if is_empty_row(line) { continue }
+    if not is_headings { places.push(at) }
+    is_headings = false
   }
 
-  cells.join(",") + if line.ends_with("\r") { "\r" } else { "" }
+  places
 }
 
 fn fill_in(text: Str, schedules: [Schedule]) -> Text {
-  unpadded = unpad_empty_rows(text)
-  column = headings(unpadded).find(switch_heading)
-  var reader = csv.reader(unpadded, ','), values_by_line = Map<Int, Text>(), schedule_index = 0
-  if reader.next() { values_by_line[reader.line] = switch_heading }
-  while reader.next() {
-    var value = ""
-    if reader.row.any(cell => not cell.is_empty()) {
-      schedule = schedules.get(schedule_index) else panic("each row that isn't empty is a schedule")
-      if schedule.switch_at is some(number) { value = "{number}" }
-      schedule_index += 1
-    }
+  headings = schedule_file.headings(schedule_file.unpad_empty_rows(text))
+  var lines = text.split('\n').map(line => "{line}")
+  if not headings.has(switch_heading) { add_column(edit lines) }
 
-    values_by_line[reader.line] = value
-  }
-
-  // No cell has a line break, so each row is one line. The reader has skipped the blank ones.
-  var lines = List<Text>()
-  for line in text.split('\n') {
-    value = values_by_line.get(lines.size + 1)
-    lines.push(if value is some(cell) { fill_cell(line, column, cell) } else { line })
+  column = headings.find(switch_heading) else headings.size
+  for index, at in schedule_places(lines) {
+    schedule = schedules.get(index) else panic("each row that isn't empty is a schedule")
+    if schedule.switch_at is some(number) { fill_cell(edit lines[at], column, number) }
   }
 
   lines.join("\n")

@@ -56,13 +56,21 @@ fn refuse_line_breaks(text: Str) {
   }
 }
 
-// Whether every cell on this line is empty, however many there are.
-fn is_empty_row(line: Str) -> Bool {
-  // This spares reading each row twice.
-  if line.bytes.any(byte => byte.is_digit()) { return false }
-  rows = csv.rows(line.trim_suffix("\r"), ',') catch _ { return false }
-  rows.all(cells => cells.all(cell => cell.trim_chars(padding).is_empty()))
+// Whether a cell, as it's written, has nothing but spaces and tabs, in quotes or not.
+pub fn is_empty_cell(written: Str) -> Bool {
+  inside = written.strip_prefix("\"")?.strip_suffix("\"") else written
+  inside.trim_chars(padding).is_empty()
 }
+
+// Drops a byte-order mark, and the CR of a CRLF.
+fn row_on(line: Str) -> Str { line.trim_prefix("\u{feff}").trim_suffix("\r") }
+
+// Whether every cell on this line is empty, however many there are. An empty cell has no comma
+// between its quotes, so it's enough to split at every comma.
+pub fn is_empty_row(line: Str) -> Bool { row_on(line).split(',').all(is_empty_cell) }
+
+// A blank line isn't a row, so it needs no cell for each heading.
+pub fn is_blank_line(line: Str) -> Bool { row_on(line).trim_chars(padding).is_empty() }
 
 // The CSV library skips an empty row or a blank line only if it has no spaces or tabs, so this
 // takes them out. Every line keeps its number and its count of cells.
