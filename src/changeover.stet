@@ -322,3 +322,24 @@ fn Changeover.occurrence(self, number: Int) -> Occurrence {
     Occurrence { id, number, date: @comparison.old_date(number), source: :old_module }
   }
 }
+
+// Whether a schedule is as it was, apart from gaining a switch that it needed.
+pub spec fn is_kept(original: Schedule, recorded: Schedule) -> Bool {
+  recorded == original
+    or original.needs_switch() and original == Schedule { ..recorded, switch_at: none }
+}
+
+// Returns the schedule as `record` leaves it. The old module is asked only if it needs a switch.
+pub fn with_proposed_switch(schedule: Schedule, period: Period) -> Schedule {
+  claim if succeeds { is_kept(schedule, result) }
+  claim if succeeds and schedule.needs_switch() {
+    any Changeover.of(comparison, given) returned changeover {
+      comparison.schedule == schedule
+        and given == period
+        and result == changeover.schedule_with_switch()
+    }
+  }
+
+  if not schedule.needs_switch() { return schedule }
+  Changeover.of(Comparison.of(schedule, period), period).schedule_with_switch()
+}

@@ -7,7 +7,7 @@ import cli
 import csv
 import io
 import system
-import ./changeover { Changeover }
+import ./changeover { Changeover, is_kept, with_proposed_switch }
 import ./comparison { Comparison, Period, Start }
 import ./due { Days, DueRow }
 import ./legacy { LegacyError }
@@ -47,6 +47,11 @@ fn parse_schedules(file: cli.File, text: Str) -> List<Schedule> {
 
 fn read_schedules(file: cli.File) -> List<Schedule> { parse_schedules(file, read_text(file)) }
 
+// Does some work on a schedule, and names that schedule if the old module fails.
+fn for_schedule<T>(schedule: Schedule, work: fn() -> T fails LegacyError) -> T {
+  work() catch e { fail Failure.unfinished("{schedule.id}: {e}") }
+}
+
 fn print_date(schedules: [Schedule], id: Str, number: Number) {
   // It prints one date, and that's the date of the customer and the occurrence that were asked for.
   claim if succeeds {
@@ -68,7 +73,7 @@ fn print_date(schedules: [Schedule], id: Str, number: Number) {
 
   schedule = schedules.first_where(candidate => candidate.id == id)
     else fail Failure.bad_input("no schedule has the id {id}")
-  answer = schedule.date(number) catch e { fail Failure.unfinished("{id}: {e}") }
+  answer = for_schedule(schedule, () => schedule.date(number))
   date = schedule.unless_ended(answer) else {
     limit = if schedule.ends_on is some(end) { "ends_on, which is {end}" } else { "the year 9999" }
     fail Failure.bad_input("{id}: occurrence {number} is after {limit}")
@@ -92,44 +97,11 @@ fn print_report<Row: csv.Csv + Owned>(
     Comparison.of.calls.size == schedules.size and Comparison.of never failed and print never failed
   }
 
-  var writer = csv.Writer.for_programs(',', line_ending: :lf)
-  writer.write_header<Row>()
-  print(writer.take_text())
+  var writer = print_headings<Row>()
   for schedule in schedules {
-    rows = rows_of(Comparison.of(schedule, period)) catch e {
-      fail Failure.unfinished("{schedule.id}: {e}")
-    }
-
-    for row in rows {
-      writer.write_record(row) catch _ { panic("every field of a row fits in a cell") }
-    }
-
-    print(writer.take_text())
+    rows = for_schedule(schedule, () => rows_of(Comparison.of(schedule, period)))
+    print_rows(edit writer, rows)
   }
-}
-
-// Whether a schedule is as it was, apart from gaining a switch that it needed.
-spec fn is_kept(original: Schedule, recorded: Schedule) -> Bool {
-  recorded == original
-    or original.needs_switch() and original == Schedule { ..recorded, switch_at: none }
-}
-
-fn with_proposed_switch(schedule: Schedule, period: Period) -> Schedule {
-  claim if succeeds { is_kept(schedule, result) }
-  claim if succeeds and schedule.needs_switch() {
-    any Changeover.of(comparison, given) returned changeover {
-      comparison.schedule == schedule
-        and given == period
-        and result == changeover.schedule_with_switch()
-    }
-  }
-
-  if not schedule.needs_switch() { return schedule }
-  changeover = Changeover.of(Comparison.of(schedule, period), period) catch e {
-    fail Failure.unfinished("{schedule.id}: {e}")
-  }
-
-  changeover.schedule_with_switch()
 }
 
 // Prints nothing until every switch is known, since half a file would pass for a whole one.
@@ -155,7 +127,7 @@ fn print_with_switches(file: cli.File, period: Period) {
   for at, schedule in originals {
     invariant recorded.size == at and every i in 0..at { is_kept(originals[i], recorded[i]) }
 
-    recorded.push(with_proposed_switch(schedule, period))
+    recorded.push(for_schedule(schedule, () => with_proposed_switch(schedule, period)))
   }
 
   print(recording.with_switches(text, recorded))
@@ -163,7 +135,7 @@ fn print_with_switches(file: cli.File, period: Period) {
 
 // Prints nothing until every row is known, since half a day's list would pass for a whole one.
 fn print_due(schedules: [Schedule], days: Days) {
-  claim if schedules.any(schedule => schedule.needs_switch()) { fails and print_rows never called }
+  claim if schedules.any(schedule => schedule.needs_switch()) { fails and print never called }
   claim if fails { print never called or print failed _ }
   claim never uses Stdout except [print]
   claim if fails {
@@ -179,11 +151,13 @@ fn print_due(schedules: [Schedule], days: Days) {
     }
   }
 
-  claim before print_rows(rows) {
+  claim before print_rows<DueRow>(_, rows) {
     any due.merge returned merged { merged == rows }
   }
 
-  claim if succeeds { print_rows.calls.size == 1 }
+  claim if succeeds {
+    print_headings.calls.size == 1 and print_rows.calls.size == 1
+  }
 
   if schedules.first_where(schedule => schedule.needs_switch()) is some(undecided) {
     fail Failure.bad_input(
@@ -193,19 +167,23 @@ fn print_due(schedules: [Schedule], days: Days) {
 
   var lists = List<List<DueRow>>()
   for schedule in schedules {
-    lists.push(due.rows_of(schedule, days) catch e {
-      fail Failure.unfinished("{schedule.id}: {e}")
-    })
+    lists.push(for_schedule(schedule, () => due.rows_of(schedule, days)))
   }
 
-  print_rows(due.merge(lists))
+  var writer = print_headings<DueRow>()
+  print_rows(edit writer, due.merge(lists))
+}
+
+// Returns the writer for the rows that follow.
+fn print_headings<Row: csv.Csv>() -> csv.Writer {
+  var writer = csv.Writer.for_programs(',', line_ending: :lf)
+  writer.write_header<Row>()
+  print(writer.take_text())
+  writer
 }
 
 // Prints a batch at a time, so that a long list isn't in memory as text too.
-fn print_rows(rows: [DueRow]) {
-  var writer = csv.Writer.for_programs(',', line_ending: :lf)
-  writer.write_header<DueRow>()
-  print(writer.take_text())
+fn print_rows<Row: csv.Csv>(edit writer: csv.Writer, rows: [Row]) {
   for batch in rows.chunks(1000) {
     for row in batch {
       writer.write_record(row) catch _ { panic("every field of a row fits in a cell") }
