@@ -8,7 +8,7 @@ import csv
 import time { Date }
 import ./comparison { Comparison, Period, is_reached }
 import ./legacy { LegacyError }
-import ./schedule { Number, Schedule, last_month }
+import ./schedule { Number, Schedule, Source, last_month }
 
 part changeover_lemmas
 
@@ -258,8 +258,6 @@ pub fn Changeover.schedule_with_switch(self) -> Schedule {
 
   Schedule { ..@comparison.schedule, switch_at: @switch_number() }
 }
-
-pub type Source = old_module | schedule
 
 pub data Occurrence { id: Text, number: Int, date: Date, source: Source }
 

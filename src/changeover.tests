@@ -1,4 +1,4 @@
-import ./days { DueDay }
+import ./due_day { DueDay }
 import ./helpers { day, day_list, schedule_of, with_end }
 import ./legacy { Legacy }
 import ./schedule { Schedule }

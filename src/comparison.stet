@@ -1,10 +1,10 @@
 // Sets a schedule's old dates beside its new ones.
 import cli
 import time { Date, YearMonth }
+import ./days { FirstDay }
 import ./legacy { is_rising }
 import ./schedule { Schedule, last_month }
 
-pub type FirstDay = Date where it.year >= 1, "can't be before 0001-01-01"
 pub type Years = Int where 1 <= it <= 9999
 
 pub data Period {

@@ -2,30 +2,15 @@
 //
 // Old dates and new ones both stay in their occurrence's own month, so only the months of those
 // days are looked at, however long ago a schedule began.
-import cli
 import csv
 import time { Date }
-import ./changeover { Source }
-import ./comparison { FirstDay }
+import ./days { Days }
 import ./legacy { Legacy }
-import ./schedule { Number, Schedule, last_month }
-
-pub data Days {
-  first: FirstDay,  // the first day to list
-  last: Date?,      // the last day to list, if that's a later one
-} where last is not some(day) or first <= day, "--last is before --first"
-
-pub Days is cli.Cli { first as "--first YYYY-MM-DD", last as "--last YYYY-MM-DD" }
-
-fn Days.last_day(self) -> Date { @last else @first }
+import ./schedule { Number, Schedule, Source, last_month }
 
 pub data DueRow { date: Date, id: Text, number: Int, source: Source, next_date: Date? }
 
 pub DueRow is csv.Csv
-
-spec fn Days.includes(self, date: Date) -> Bool {
-  if @last is some(day) { @first <= date and date <= day } else { date == @first }
-}
 
 spec fn has_switched(schedule: Schedule, day: Date) -> Bool {
   schedule.switch_at is some(number) and schedule.new_date(number) is some(date) and date <= day

@@ -1,5 +1,5 @@
 import time { Date }
-import ./days { DueDay }
+import ./due_day { DueDay }
 import ./schedule { End, Schedule }
 
 // The heading rows of schedule files, with neither optional column, with each, and with both.

@@ -9,7 +9,8 @@ import io
 import system
 import ./changeover { Changeover, is_kept, with_proposed_switch }
 import ./comparison { Comparison, Period, Start }
-import ./due { Days, DueRow }
+import ./days { Days }
+import ./due { DueRow }
 import ./legacy { LegacyError }
 import ./recording
 import ./reports

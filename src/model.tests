@@ -1,7 +1,7 @@
 // A slow, plain version of the rules, written from README.md and NOTES.md. It calls none of the
 // program's code, so that one slip can't change both.
 import time { Date, YearMonth }
-import ./days { Weekday }
+import ./due_day { Weekday }
 import ./schedule { Schedule }
 
 fn days_of(month: YearMonth) -> List<Date> { month.first_day().through(month.last_day()) }

@@ -2,7 +2,7 @@
 import csv
 import time { Date, YearMonth }
 import unicode
-import ./days { DueDay, move_off_weekend }
+import ./due_day { DueDay, move_off_weekend }
 import ./legacy { Interval, Legacy, LegacyError }
 
 // An id with something unseen at one end, such as a no-break space, would pass for another one.
@@ -17,6 +17,9 @@ pub type FirstMonth = YearMonth where it.year >= 1, "can't be before 0001-01"
 
 // Occurrences are numbered from 1.
 pub type Number = Int where it >= 1
+
+// Where the date that a customer gets comes from.
+pub type Source = old_module | schedule
 
 // The last day on which a customer may be due. The CSV library would let a plain Date have a time.
 pub data End { day: Date } where day.year >= 1

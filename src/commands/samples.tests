@@ -1,6 +1,6 @@
 // The headings, the sample rows and the generated schedules that the commands' tests share.
 import time { Date, YearMonth }
-import ../days { DueDay }
+import ../due_day { DueDay }
 import ../helpers { day, full_header, switch_header, with_end }
 import ../schedule { Schedule }
 
