@@ -61,9 +61,9 @@ pub data PlanRow {
   compared: Int,
   differing: Int,
   max_shift_days: Int,
-  switch_at: Int? = none,
-  last_old_date: Date? = none,
-  first_new_date: Date? = none,
+  switch_at: Int?,
+  last_old_date: Date?,
+  first_new_date: Date?,
 }
 
 pub PlanRow is csv.Csv
@@ -85,10 +85,9 @@ spec fn PlanRow.describes(self, listed: [Occurrence]) -> Bool {
   }
 }
 
-// Makes a row of `plan`, but leaves out a last old date that's past the end of the comparison.
-fn summarize(changeover: Changeover) -> PlanRow {
+// Makes a row of `plan`. It's given the one cell that may need a call of the old module.
+fn summarize(changeover: Changeover, last_old_date: Date?) -> PlanRow {
   claim never panics
-  claim if changeover.occurrences() returns listed { result.describes(listed) }
   claim result.action
     == if changeover.comparison.schedule.is_frozen {
       "frozen"
@@ -123,7 +122,8 @@ fn summarize(changeover: Changeover) -> PlanRow {
     distances.count(distance => distance > 0) == rows.count(row => row.old_date != row.new_date)
   }
 
-  row = PlanRow {
+  switch_at = changeover.switch_number()
+  PlanRow {
     id: comparison.schedule.id,
     action: match changeover.decision {
       :proposed(_) => "switch"
@@ -134,41 +134,36 @@ fn summarize(changeover: Changeover) -> PlanRow {
     compared: comparison.size(),
     differing: distances.count(distance => distance > 0),
     max_shift_days: distances.max() else panic("the first occurrence is always compared"),
-  }
-
-  number = changeover.switch_number() else return row
-  last_old = number - 1
-  PlanRow {
-    ..row,
-    switch_at: number,
-    last_old_date: if 1 <= last_old <= comparison.size() {
-      comparison.old_date(last_old)
+    switch_at,
+    last_old_date,
+    first_new_date: if switch_at is some(first) {
+      comparison.schedule.new_date(first)
     } else {
       none
     },
-    first_new_date: comparison.schedule.new_date(number),
   }
 }
 
-// A switch may be past the report's end, and then the old module is asked for more dates.
+// Returns the date of the occurrence before the switch, if there's such an occurrence. The old
+// module is asked for it if it's past the end of the comparison.
+fn date_before_switch(changeover: Changeover) -> Date? {
+  number = (try changeover.switch_number()) - 1
+  if number == 0 { return none }
+  if number <= changeover.comparison.size() { return changeover.comparison.old_date(number) }
+  changeover.schedule_with_switch().date(number)
+}
+
 pub fn plan_row(changeover: Changeover) -> PlanRow {
   claim if fails { Schedule.date failed _ }
-  claim if succeeds and summarize(changeover) returns summary {
-    if summary.switch_at is some(number) and number - 1 > summary.compared {
-      any Schedule.date(schedule, asked) returned last_old_date {
-        schedule == changeover.schedule_with_switch()
-          and asked == number - 1
-          and result == PlanRow { ..summary, last_old_date }
-      }
-    } else {
-      result == summary
+  claim if succeeds { result == summarize(changeover, result.last_old_date) }
+  claim if succeeds and changeover.occurrences() returns listed { result.describes(listed) }
+  claim if succeeds and result.switch_at is some(number) and number - 1 > result.compared {
+    any Schedule.date(schedule, asked) returned date {
+      schedule == changeover.schedule_with_switch()
+        and asked == number - 1
+        and result.last_old_date == date
     }
   }
 
-  var row = summarize(changeover)
-  if row.switch_at is some(number) and number - 1 > row.compared {
-    row.last_old_date = changeover.schedule_with_switch().date(number - 1)
-  }
-
-  row
+  summarize(changeover, date_before_switch(changeover))
 }
