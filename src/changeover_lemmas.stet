@@ -41,6 +41,10 @@ pub proof fn years_never_change_the_switch(
     a.distance(number) == b.distance(number)
       and is_safe(a, short.from, number) == is_safe(b, long.from, number)
   }
+
+  spec count = short.first_year().count(a.schedule)
+  prove count == long.first_year().count(b.schedule)
+  prove best_switch(a, short.from, count) == best_switch(b, long.from, count)
 }
 
 // The harm: a customer is left on drifting dates for good. That can't happen if the old dates stay

@@ -80,12 +80,14 @@ pub fn Comparison.size(self) -> Size { @new_dates.size }
 
 pub fn Comparison.old_date(self, number: Int) -> Date {
   require 1 <= number <= @size()
+  claim result == @old_dates[number - 1]
 
   @old_dates[number - 1]
 }
 
 pub fn Comparison.new_date(self, number: Int) -> Date {
   require 1 <= number <= @size()
+  claim @schedule.new_date(number) == result
 
   @new_dates[number - 1]
 }
