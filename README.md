@@ -4,7 +4,7 @@ This command tells you which customers are due on which day, for a service that 
 
 It replaces an old calculator, [legacy/recurring.py](legacy/recurring.py), which is called the *old module* here. That finds each date from the previous one, so a service that's due on the 31st slips to the 28th after February and stays there. This command calculates each date directly from the original schedule. So every occurrence has an *old date* and a *new date*, and the command finds where each customer can *switch* from one to the other without skipping or doubling an occurrence.
 
-The rules for new dates, switches and ends are proved. Reading the file, printing the answers and the old module itself are only tested. [How sure it is](#how-sure-it-is) gives the details.
+The rules for new dates, switches and ends are proved, though some assume that the old module keeps each date in its own month. Reading the file, printing the answers and the old module itself are only tested. [How sure it is](#how-sure-it-is) gives the details.
 
 ## The routine
 Build the command with `stet build`, which needs Python 3.11 or later and a C compiler. That writes tmp/main, and the folder tmp/main.foreign that has to stay beside it.
